@@ -1,0 +1,110 @@
+// The habits that a host can have: what a host does, and how likely each thing is.
+import ./wall { Door, Opening, Scene, door_count }
+
+// Which goats a host likes to show.
+type Taste = no_preference | leftmost | rightmost | near_mark | far_from_prize
+
+// When a host offers a switch.
+type Offer = always | mostly_when_right | mostly_when_wrong
+
+pub table Habit | title: Str | taste: Taste    | offer: Offer       | summary: Str {
+  fair          | "Fair"     | :no_preference  | :always            | "opens goats at random"
+  lefty         | "Lefty"    | :leftmost       | :always            | "favors the leftmost goats"
+  righty        | "Righty"   | :rightmost      | :always            | "favors the rightmost goats"
+  lazy          | "Lazy"     | :near_mark      | :always            | "favors goats nearest your door"
+  nervous       | "Nervous"  | :far_from_prize | :always            | "favors goats farthest from the prize"
+  tempter       | "Tempter"  | :no_preference  | :mostly_when_right | "offers a switch mostly when you're right"
+  angel         | "Angel"    | :no_preference  | :mostly_when_wrong | "offers a switch mostly when you're wrong"
+}
+
+// A host follows their taste 2 times in 3, and otherwise opens any goats.
+pub const taste_sides = 3
+const taste_hits = 2
+
+// A host picks among 1, 2, 4 or 10 openings, and each of those divides this evenly.
+pub const pick_sides = 20
+
+pub const offer_sides = 5
+
+type TasteRoll = Int where 0 <= it < taste_sides
+type PickRoll = Int where 0 <= it < pick_sides
+type OfferRoll = Int where 0 <= it < offer_sides
+
+// All of the chance in what a host does in one round. There are 300 equally likely rolls.
+pub data Dice { taste: TasteRoll, pick: PickRoll, offer: OfferRoll }
+
+const all_openings: List<Opening> = list_openings()
+
+fn list_openings() -> List<Opening> {
+  var openings = List<Opening>()
+  for left in 1..=door_count {
+    for middle in left + 1..=door_count {
+      for right in middle + 1..=door_count { openings.push(Opening { left, middle, right }) }
+    }
+  }
+
+  openings
+}
+
+fn legal_openings(prize: Door, marked: Door) -> List<Opening> {
+  all_openings.filter(opening => not opening.has(prize) and not opening.has(marked))
+}
+
+fn Taste.liking(self, door: Door, prize: Door, marked: Door) -> Int {
+  match self {
+    :no_preference => 0
+    :leftmost => -door
+    :rightmost => door
+    :near_mark => -(door - marked).abs()
+    :far_from_prize => (door - prize).abs()
+  }
+}
+
+fn Taste.score(self, opening: Opening, prize: Door, marked: Door) -> Int {
+  [opening.left, opening.middle, opening.right].sum(door => @liking(door, prize, marked))
+}
+
+// The legal openings that suit this taste best. There's more than one if they tie.
+fn Taste.favorites(self, prize: Door, marked: Door) -> List<Opening> {
+  legal = legal_openings(prize, marked)
+  best = legal.map(opening => @score(opening, prize, marked)).max()
+  legal.filter(opening => @score(opening, prize, marked) == best)
+}
+
+// How many sides of the offer's die lead to an offer.
+table offer_hits(offer: Offer, is_right: Bool) -> Int {
+  :always            | _     => 5
+  :mostly_when_right | true  => 4
+  :mostly_when_right | false => 1
+  :mostly_when_wrong | true  => 1
+  :mostly_when_wrong | false => 4
+}
+
+pub fn Habit.open_doors(self, prize: Door, marked: Door, dice: Dice) -> Opening {
+  claim not result.has(prize) and not result.has(marked)
+
+  candidates = if dice.taste < taste_hits {
+    @taste.favorites(prize, marked)
+  } else {
+    legal_openings(prize, marked)
+  }
+
+  candidates[dice.pick % candidates.size]
+}
+
+pub fn Habit.offers_switch(self, prize: Door, marked: Door, dice: Dice) -> Bool {
+  dice.offer < offer_hits(@offer, prize == marked)
+}
+
+// How many of the 300 rolls make this host do what was seen, if the prize is behind this door.
+pub fn Habit.ways(self, scene: Scene, prize: Door) -> Int {
+  if scene.opened.has(prize) { return 0 }
+
+  favorites = @taste.favorites(prize, scene.marked)
+  by_taste = if favorites.has(scene.opened) { pick_sides / favorites.size } else { 0 }
+  by_whim = pick_sides / legal_openings(prize, scene.marked).size
+  ways_to_open = taste_hits * by_taste + (taste_sides - taste_hits) * by_whim
+
+  offers = offer_hits(@offer, prize == scene.marked)
+  ways_to_open * if scene.offers_switch { offers } else { offer_sides - offers }
+}
