@@ -1,0 +1,48 @@
+fn seeded(seed: Int) -> Show {
+  var rng = random.new(seed)
+  Show.new(edit rng)
+}
+
+test "a show has six rounds, and pays for what was dealt" (seed: Int, marked: Door) {
+  var show = seeded(seed)
+  dealt = copy show.deals
+  for _ in 0..6 {
+    expect show.has_rounds_left()
+    show.mark(marked)
+    expect show.choose(:stay)
+  }
+
+  expect not show.has_rounds_left()
+  expect show.winnings() == 100 * dealt.count(deal => deal.prize == marked)
+  expect show.finish(:fair).habit == seeded(seed).habit
+}
+
+test "a choice that isn't on offer is refused" (seed: Int) {
+  var show = seeded(seed)
+  expect not show.choose(:stay)
+
+  show.mark(3)
+  scene = show.scene else panic("a door was marked")
+  expect not show.choose(:switch(3)) and not show.choose(:switch(scene.opened.left))
+  expect show.rounds.is_empty() and show.scene == scene
+}
+
+// Whether there are this many different values, each within a tenth of an even share.
+fn is_even(values: [Int], kinds: Int) -> Bool {
+  var counts = Map<Int, Int>()
+  for value in values { counts.increment(value) }
+  counts.size == kinds
+    and counts.all((_, count) => (count * kinds - values.size).abs() * 10 < values.size)
+}
+
+test "habits, prizes and dice are drawn evenly, and the payment is no clue" {
+  var rng = random.new(1)
+  shows = List.filled_by(20_000, _ => Show.new(edit rng))
+  deals = shows.flat_map(show => copy show.deals[..])
+
+  expect is_even(shows.map(show => Int(show.habit)), 7)
+  expect is_even(deals.map(deal => deal.prize * 100 + deal.payment), 6 * 6)
+  expect is_even(deals.map(deal => deal.dice.pick * 10 + deal.dice.taste), 20 * 3)
+  expect is_even(deals.map(deal => deal.dice.offer * 10 + deal.prize), 5 * 6)
+  expect is_even(shows.map(show => show.deals[0].prize * 10 + show.deals[1].prize), 6 * 6)
+}
