@@ -1,0 +1,81 @@
+import ./samples
+
+const first_scene = samples.scene(4, [1, 2, 3])
+
+fn review_of(rounds: [Round], guess: Habit = :fair, truth: Habit = :fair) -> Review {
+  Review(Record { rounds: copy rounds, guess, habit: truth })
+}
+
+test "a sound choice that lost gets top marks, and bad luck" {
+  review = review_of([samples.round(first_scene, 4, :switch(5))])
+  expect review.letter() == "A+" and review.winnings() == 0
+  expect review.chosen_worth() == 40.63 and review.luck() == -40.63
+  expect review.rounds[0].alternatives.map(each => each.is_best) == [false, true, true, false]
+}
+
+test "a poor choice that won is marked down, with good luck" {
+  review = review_of([samples.round(first_scene, 4, :stay)])
+  expect review.letter() == "B" and review.winnings() == 100
+  expect review.given_up() == 21.88 and review.luck() == 81.25
+}
+
+test "the payment involves no luck" {
+  expect review_of([samples.round(first_scene, 4, :take_payment)]).luck() == 0
+}
+
+test "a guess is sound if no habit was likelier, even when it's wrong" {
+  // Lefty and Nervous both do this 225 times in 300.
+  rounds = [samples.round(first_scene, 5)]
+  expect review_of(rounds, :lefty, :fair).is_guess_sound()
+  expect review_of(rounds, :nervous, :fair).is_guess_sound()
+  expect not review_of(rounds, :fair, :fair).is_guess_sound()
+}
+
+test letter_for {
+  0     => "A"
+  10_00 => "A"
+  10_01 => "B"
+  30_01 => "C"
+  60_01 => "D"
+}
+
+test "the true habit changes nothing but its own line" (seed: Int, truth: Habit) {
+  rounds = samples.random_rounds(seed)
+  expect review_of(rounds, truth: truth) == Review { ..review_of(rounds), habit: truth }
+}
+
+test "winnings are the best play, less what was given up, plus luck" (seed: Int) {
+  review = review_of(samples.random_rounds(seed))
+  expect review.given_up() >= 0
+  expect review.best_worth() - review.given_up() + review.luck()
+    == Coins.units(100 * review.winnings())
+}
+
+test "the strongest evidence that six rounds can give doesn't overflow" {
+  rounds = List.filled(show.round_count, samples.round(first_scene, 6, :switch(6)))
+  expect review_of(rounds).likeliest == [:lefty, :nervous]
+}
+
+test "over many shows, doors win as often as the review says" {
+  set_time_limit(120s)
+
+  // For each tenth of the range of chances: the percentage points promised, and those delivered.
+  var promised = [0; 11], delivered = [0; 11], counts = [0; 11]
+  for seed in 0..1500 {
+    rounds = samples.random_rounds(seed)
+    for at, round in rounds {
+      for alternative in list_alternatives(rounds[..at], round.scene) {
+        chance = alternative.chance else continue
+        band = chance.share_of(10)
+        counts[band] += 1
+        promised[band] += chance.share_of(100)
+        if round.scene.door_for(alternative.choice) == round.prize { delivered[band] += 100 }
+      }
+    }
+  }
+
+  // One door's standard deviation is at most 50 points, so this allows three of them.
+  for band, count in counts {
+    expect (promised[band] - delivered[band]).abs() <= 150 * count.isqrt()
+  }
+}
