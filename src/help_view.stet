@@ -1,0 +1,36 @@
+// The rules, with every number that the odds depend on. The game opens on this screen.
+import extra/tui { Frame }
+import ./habit { Habit }
+import ./paint
+
+const how_to_play = """
+  Six doors hide five goats and a prize of 100 coins, placed at random. You
+  mark a door, and the host opens three others, all goats. Then you may stay,
+  take a small payment, or switch doors if the host offers that.
+  """
+
+const small_print = """
+  Favors: does so 2 times in 3, and otherwise opens goats at random. Ties are
+  settled at random. Mostly: offers 4 times in 5 then, and 1 in 5 otherwise.
+  Tempter and Angel open goats at random. The others always offer a switch.
+  The payment, and the host's looks and patter, tell you nothing.
+  """
+
+const grading = """
+  After six rounds, a review grades each choice by the odds that you could
+  have known. A sound choice that lost is still sound.
+  """
+
+pub fn draw(edit frame: Frame) {
+  paint.title_bar(edit frame, "How to play")
+  paint.put_lines(edit frame, 2, 2, how_to_play, paint.plain)
+  frame.put(2, 6, "Each host keeps one secret habit. All seven are equally likely.", paint.heading)
+  for at, host in Habit.all {
+    frame.put(4, 7 + at, host.title.pad_end(9), paint.strong)
+    frame.append(host.summary, paint.plain)
+  }
+
+  paint.put_lines(edit frame, 2, 15, small_print, paint.plain)
+  paint.put_lines(edit frame, 2, 20, grading, paint.strong)
+  paint.key_bar(edit frame, [("Space", "play"), ("q", "quit")])
+}

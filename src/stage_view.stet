@@ -1,0 +1,75 @@
+// The screen on which the rounds are played.
+import extra/tui { Frame }
+import ./app { App }
+import ./doors_view
+import ./notes_view
+import ./paint
+import ./show { round_count }
+import ./wall { Door, Round, Scene, doors, prize_coins }
+
+const speech_row = 11
+
+pub fn draw(edit frame: Frame, app: App) {
+  paint.title_bar(
+    edit frame,
+    "Round {app.round_number()} of {round_count}   Coins {app.show.winnings()}",
+  )
+  match app.stage {
+    :marking => doors_view.draw_closed(edit frame)
+    :choosing(scene) => doors_view.draw_scene(edit frame, scene)
+    :revealing(round) => doors_view.draw_reveal(edit frame, round)
+  }
+
+  frame.put(2, speech_row, speech(app), paint.strong)
+  notes_view.draw_habits(edit frame)
+  notes_view.draw_notebook(edit frame, app.show.rounds, app.show.scene)
+  paint.key_bar(edit frame, keys(app) + [("?", "rules"), ("q", "quit")])
+}
+
+fn speech(app: App) -> Text {
+  match app.stage {
+    :marking => "One door hides {prize_coins} coins. Which will you mark?"
+    :choosing(scene) => if app.refused is some(door) { refusal(scene, door) } else { offer(scene) }
+    :revealing(round) => outcome(round)
+  }
+}
+
+fn offer(scene: Scene) -> Text {
+  if scene.offers_switch {
+    "Will you stay, switch, or take {scene.payment} coins?"
+  } else {
+    "No switching this time. Will you stay, or take {scene.payment} coins?"
+  }
+}
+
+fn refusal(scene: Scene, door: Door) -> Text {
+  if door == scene.marked {
+    return "Door {door} is yours already. Press s to stay with it."
+  }
+
+  if scene.opened.has(door) { return "Door {door} is open, and that goat isn't on offer." }
+  "I'm not offering a switch. Stay, or take the {scene.payment} coins."
+}
+
+fn outcome(round: Round) -> Text {
+  door = round.scene.door_for(round.choice)
+    else return "Here are your {round.winnings()} coins. The prize was behind door {round.prize}."
+  if door == round.prize {
+    return "Door {door} it is! You win {round.winnings()} coins."
+  }
+
+  "A goat! The prize was behind door {round.prize}."
+}
+
+fn keys(app: App) -> List<(Text, Text)> {
+  match app.stage {
+    :marking => [("1-6", "mark a door")]
+    :choosing(scene) => {
+      var listed: List<(Text, Text)> = [("s", "stay")]
+      targets = doors.filter(door => scene.allows(:switch(door))).map(door => "{door}")
+      if not targets.is_empty() { listed.push((targets.join(" or "), "switch")) }
+      listed + [("t", "take {scene.payment} coins")]
+    }
+    :revealing(_) => [("Space", "go on")]
+  }
+}
