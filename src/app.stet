@@ -1,5 +1,7 @@
 // Where the player is in the game, and what they can do there. It knows nothing about the screen.
 import random
+import ./habit { Habit }
+import ./review { Review }
 import ./show { Show }
 import ./wall { Choice, Door, Round, Scene }
 
@@ -8,6 +10,8 @@ pub type Stage =
   | choosing(Scene)
   // The round is over, and every door is open.
   | revealing(Round)
+  | guessing
+  | reviewing(Review)
 
 pub type App {
   rng: random.Rng,
@@ -46,7 +50,16 @@ pub fn App.choose(edit self, choice: Choice) {
 
 pub fn App.go_on(edit self) {
   if @stage is not :revealing(_) { return }
-  if not @show.has_rounds_left() { @show = Show.new(edit @rng) }
+  @stage = if @show.has_rounds_left() { :marking } else { :guessing }
+}
+
+pub fn App.guess(edit self, host: Habit) {
+  if @stage is :guessing { @stage = :reviewing(Review(@show.finish(host))) }
+}
+
+pub fn App.meet_next_host(edit self) {
+  if @stage is not :reviewing(_) { return }
+  @show = Show.new(edit @rng)
   @stage = :marking
 }
 

@@ -9,9 +9,10 @@ const top_row = 13
 const legend_row = 21
 const notebook_column = 54
 
-pub fn draw_habits(edit frame: Frame) {
+pub fn draw_habits(edit frame: Frame, is_numbered: Bool) {
   frame.put(2, top_row, "The host has one of these habits", paint.heading)
   for at, host in Habit.all {
+    if is_numbered { frame.put(2, top_row + 1 + at, "{at + 1}", paint.yours) }
     frame.put(4, top_row + 1 + at, host.title.pad_end(8), paint.strong)
     frame.append(host.summary, paint.plain)
   }

@@ -15,13 +15,13 @@ pub fn draw(edit frame: Frame, app: App) {
     "Round {app.round_number()} of {round_count}   Coins {app.show.winnings()}",
   )
   match app.stage {
-    :marking => doors_view.draw_closed(edit frame)
+    :marking | :guessing | :reviewing(_) => doors_view.draw_closed(edit frame)
     :choosing(scene) => doors_view.draw_scene(edit frame, scene)
     :revealing(round) => doors_view.draw_reveal(edit frame, round)
   }
 
   frame.put(2, speech_row, speech(app), paint.strong)
-  notes_view.draw_habits(edit frame)
+  notes_view.draw_habits(edit frame, is_numbered: app.stage is :guessing)
   notes_view.draw_notebook(edit frame, app.show.rounds, app.show.scene)
   paint.key_bar(edit frame, keys(app) + [("?", "rules"), ("q", "quit")])
 }
@@ -31,6 +31,7 @@ fn speech(app: App) -> Text {
     :marking => "One door hides {prize_coins} coins. Which will you mark?"
     :choosing(scene) => if app.refused is some(door) { refusal(scene, door) } else { offer(scene) }
     :revealing(round) => outcome(round)
+    :guessing | :reviewing(_) => "That's the show! Now, can you name my little habit?"
   }
 }
 
@@ -71,5 +72,6 @@ fn keys(app: App) -> List<(Text, Text)> {
       listed + [("t", "take {scene.payment} coins")]
     }
     :revealing(_) => [("Space", "go on")]
+    :guessing | :reviewing(_) => [("1-7", "name the habit")]
   }
 }

@@ -2,8 +2,10 @@
 import extra/term_ui as ui
 import extra/tui { Frame }
 import ./app { App }
+import ./habit { Habit }
 import ./help_view
 import ./paint
+import ./review_view
 import ./stage_view
 import ./wall { doors }
 
@@ -27,7 +29,14 @@ pub fn show(edit app: App) {
 
 fn screen(app: App) -> Frame {
   var frame = Frame.new((paint.columns, paint.rows))
-  if app.shows_help { help_view.draw(edit frame) } else { stage_view.draw(edit frame, app) }
+  if app.shows_help {
+    help_view.draw(edit frame)
+  } else if app.stage is :reviewing(review) {
+    review_view.draw(edit frame, review)
+  } else {
+    stage_view.draw(edit frame, app)
+  }
+
   frame
 }
 
@@ -42,6 +51,16 @@ fn handle_keys(edit app: App) {
     return
   }
 
+  match app.stage {
+    :marking | :choosing(_) | :revealing(_) => handle_round_keys(edit app)
+    :guessing => for at, host in Habit.all {
+      if is_digit_pressed(at + 1) { app.guess(host) }
+    }
+    :reviewing(_) => if ui.is_pressed(:char('n')) { app.meet_next_host() }
+  }
+}
+
+fn handle_round_keys(edit app: App) {
   for door in doors {
     if is_digit_pressed(door) { app.pick_door(door) }
   }

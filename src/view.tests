@@ -1,5 +1,4 @@
 // A Session runs the view with no terminal.
-import ./habit
 
 fn render(edit session: ui.Session, edit app: App) -> Text {
   session.render((edit provider) => with ui.View = edit provider { show(edit app) }).text()
@@ -52,7 +51,7 @@ test "the rules can be read at any time, and the game waits behind them" {
 }
 
 test "every habit is listed while the player chooses" {
-  for host in habit.Habit.all { expect screen_after("3").contains(host.summary) }
+  for host in Habit.all { expect screen_after("3").contains(host.summary) }
 }
 
 test "the notebook shows a prize only once its round is over" {
@@ -82,4 +81,35 @@ test "no run of keys breaks the game" (seed: Int, picks: List<u8>) {
     session.send_event(events[pick % events.size])
     expect render(edit session, edit app).contains("quit")
   }
+}
+
+// Marks door 3 and stays, six times.
+const whole_show = "3s 3s 3s 3s 3s 3s "
+
+test "after six rounds, the player names the habit before it's revealed" {
+  text = screen_after(whole_show)
+  expect text.contains("name my little habit") and text.contains("7 Angel")
+  expect screen_after("{whole_show} n8s") == text
+}
+
+test "the next host starts afresh" {
+  text = screen_after("{whole_show}1n")
+  expect text.contains("Round 1 of 6   Coins 0") and not text.contains("yes")
+}
+
+const sample_show = "3s 3s 3t 3s 3s 3s "
+
+test "the review grades decisions, luck and the guess separately" {
+  text = screen_after("{sample_show}4")
+  expect text.contains("Decisions  D        1 of 6 sound. You gave up 153.30 coins of worth.")
+  expect text.contains("Luck       +93.35   Your choices were worth 146.65 coins. You won 240.")
+  expect text.contains("Habit      Nervous")
+  expect text.contains("You named Lazy: wrong, and Righty was likelier.")
+  expect text.contains(
+    "6  ·  · [$] g  g  g  yes   stay         costly    4.14   47.93  100   +95.86"
+  )
+
+  // Righty and Nervous explain this show equally well.
+  expect screen_after("{sample_show}3").contains("You named Righty: wrong, but a sound guess.")
+  expect screen_after("{sample_show}5").contains("You named Nervous: right, and a sound guess.")
 }
