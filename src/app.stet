@@ -2,7 +2,7 @@
 import random
 import ./habit { Habit }
 import ./review { Review }
-import ./show { Show }
+import ./show { Show, round_count }
 import ./wall { Choice, Door, Round, Scene }
 
 pub type Stage =
@@ -13,12 +13,17 @@ pub type Stage =
   | guessing
   | reviewing(Review)
 
+// The review's pages are its summary, one for each round, and one about the habit.
+pub const last_page = round_count + 1
+pub type Page = Int where 0 <= it <= last_page
+
 pub type App {
   rng: random.Rng,
   pub readonly show: Show,
   pub readonly stage: Stage = :marking,
   // The door that the player has just tried to switch to, and couldn't.
   pub readonly refused: Door? = none,
+  pub readonly page: Page = 0,
   pub shows_help: Bool = true,
 }
 
@@ -57,9 +62,15 @@ pub fn App.guess(edit self, host: Habit) {
   if @stage is :guessing { @stage = :reviewing(Review(@show.finish(host))) }
 }
 
+// There's no page before the first or after the last, so asking for one does nothing.
+pub fn App.turn_to(edit self, page: Int) {
+  if Page.of(page) is some(found) { @page = found }
+}
+
 pub fn App.meet_next_host(edit self) {
   if @stage is not :reviewing(_) { return }
   @show = Show.new(edit @rng)
+  @page = 0
   @stage = :marking
 }
 

@@ -37,3 +37,10 @@ pub fn of_habit_when_choosing(host: Habit, past: [Round], scene: Scene) -> Fract
 pub fn of_habit(host: Habit, past: [Round]) -> Fraction {
   Fraction(ways_so_far(host, past), Habit.all.sum(other => ways_so_far(other, past)))
 }
+
+// The chance that the prize is behind this door, if the host has this habit. It's none if such a
+// host would never have done this.
+pub fn of_door_given(host: Habit, prize: Door, scene: Scene) -> Fraction? {
+  total = doors.sum(door => host.ways(scene, door))
+  if total == 0 { none } else { Fraction(host.ways(scene, prize), total) }
+}

@@ -105,3 +105,10 @@ test "the odds agree with the model, in lowest terms" (seed: Int, host: Habit, d
     )
   }
 }
+
+test "against a host who's known to be Fair, the odds are the textbook's" {
+  scene = samples.scene(4, [1, 2, 3])
+  expect of_door_given(:fair, 4, scene) == Fraction(1, 6)
+  expect of_door_given(:fair, 5, scene) == Fraction(5, 12)
+  expect of_door_given(:fair, 4, Scene { ..scene, offers_switch: false }) is none
+}

@@ -1,10 +1,13 @@
 // The review that follows a show.
 import extra/tui { Frame, Style }
+import ./app { Page, last_page }
+import ./fraction { Fraction }
 import ./grade { Grade }
 import ./notes_view
+import ./odds
 import ./paint
-import ./review { Coins, Review }
-import ./wall { Choice }
+import ./review { Coins, Review, RoundReview, to_coins }
+import ./wall { Choice, doors, prize_coins }
 
 table grade_style(rating: Grade) -> Style {
   :sound  => Style { color: :green, bold: true }
@@ -29,9 +32,26 @@ fn shortfall(amount: Coins) -> Text {
   if amount == 0 { "under 0.01" } else { "{amount}" }
 }
 
-pub fn draw(edit frame: Frame, review: Review) {
-  draw_summary(edit frame, review)
-  paint.key_bar(edit frame, [("n", "next host"), ("?", "rules"), ("q", "quit")])
+pub fn draw(edit frame: Frame, review: Review, page: Page) {
+  topic: Text = if page == 0 {
+    draw_summary(edit frame, review)
+    "summary"
+  } else if page == last_page {
+    draw_habit_page(edit frame, review)
+    "the habit"
+  } else {
+    draw_round(edit frame, review.rounds[page - 1])
+    "round {page}"
+  }
+
+  paint.title_bar(edit frame, "Review: {topic}   Page {page + 1} of {last_page + 1}")
+  paint.key_bar(edit frame, [
+    ("← →", "turn the page"),
+    ("1-6", "round"),
+    ("n", "next host"),
+    ("?", "rules"),
+    ("q", "quit"),
+  ])
 }
 
 const glossary = """
@@ -41,7 +61,6 @@ const glossary = """
   """
 
 fn draw_summary(edit frame: Frame, review: Review) {
-  paint.title_bar(edit frame, "Review")
   draw_headline(edit frame, 2, "Decisions", review.letter(), decisions_words(review))
   luck = "Your choices were worth {review.chosen_worth()} coins. You won {review.winnings()}."
   draw_headline(edit frame, 4, "Luck", signed(review.luck()), luck)
@@ -102,4 +121,116 @@ fn guess_words(review: Review) -> Text {
   }
 
   "You named {review.guess.title}: {verdict}"
+}
+
+fn draw_round(edit frame: Frame, each: RoundReview) {
+  round = each.round
+  notes_view.draw_sketch_heading(edit frame, 3, 2)
+  notes_view.draw_sketch(edit frame, 3, 3, round.scene, round.prize)
+  frame.put(31, 2, "Your choice was ", paint.plain)
+  frame.append(each.grade.name, grade_style(each.grade))
+  frame.append(", and won {round.winnings()} coins.", paint.plain)
+  frame.put(31, 3, verdict_words(each), paint.plain)
+
+  draw_alternatives(edit frame, 5, each)
+  draw_beliefs(edit frame, 11, each)
+}
+
+fn verdict_words(each: RoundReview) -> Text {
+  if each.grade is not :sound {
+    return "The best was worth {shortfall(each.best_worth - each.chosen_worth)} more."
+  }
+
+  if each.round.winnings() > 0 { return "Nothing was worth more." }
+  "Nothing was worth more. That's just bad luck."
+}
+
+// A share from 0 to 1, as a bar of up to `width` cells.
+fn bar(share: Fraction, width: Size) -> Text { "━".repeat(share.share_of(width)) }
+
+fn draw_alternatives(edit frame: Frame, top: Int, each: RoundReview) {
+  frame.put(2, top, "What each choice was worth", paint.heading)
+  frame.put(31, top, "coins     chance  exactly", paint.faint)
+  for at, alternative in each.alternatives {
+    (row, worth) = (top + 1 + at, alternative.worth)
+    is_chosen = alternative.choice == each.round.choice
+    style = if is_chosen { paint.yours } else { paint.plain }
+    if is_chosen { frame.put(2, row, "▶", style) }
+    frame.put(4, row, choice_words(alternative.choice), style)
+    frame.put(16, row, bar(Fraction(worth.numerator, worth.denominator * prize_coins), 14), style)
+    paint.put_right(edit frame, 36, row, "{to_coins(worth)}", style)
+    if alternative.is_best { frame.put(37, row, "best", grade_style(:sound)) }
+    if alternative.chance is some(chance) {
+      paint.put_right(edit frame, 47, row, chance.percent(), style)
+      frame.put(49, row, "{chance}", style)
+    }
+  }
+}
+
+// The likeliest habits stand out, and those that are ruled out fade.
+fn belief_style(chance: Fraction, all: [Fraction]) -> Style {
+  if all.all(other => chance.is_at_least(other)) { return paint.gold }
+  if chance.numerator == 0 { paint.faint } else { paint.plain }
+}
+
+fn draw_beliefs(edit frame: Frame, top: Int, each: RoundReview) {
+  scene = each.round.scene
+  closed = doors.filter(door => not scene.opened.has(door))
+  frame.put(2, top, "What you could have inferred", paint.heading)
+  frame.put(52, top, "if so, prize is at   after", paint.faint)
+  frame.put(4, top + 1, "habit  chance  exactly", paint.faint)
+  frame.put(72, top + 1, "reveal", paint.faint)
+  for at, door in closed {
+    paint.put_right(edit frame, 56 + 7 * at, top + 1, "door {door}", paint.faint)
+  }
+
+  for place, belief in each.beliefs {
+    (row, chance) = (top + 2 + place, belief.when_choosing)
+    style = belief_style(chance, each.beliefs.map(other => other.when_choosing))
+    frame.put(4, row, belief.habit.title, style)
+    paint.put_right(edit frame, 17, row, chance.percent(), style)
+    if chance.numerator == 0 {
+      frame.put(19, row, "ruled out", style)
+      continue
+    }
+
+    frame.put(19, row, "{chance}", style)
+    for at, door in closed {
+      given = odds.of_door_given(belief.habit, door, scene) else panic("it isn't ruled out")
+      paint.put_right(edit frame, 56 + 7 * at, row, given.percent(), style)
+    }
+
+    paint.put_right(edit frame, 78, row, belief.afterward.percent(), style)
+  }
+
+  frame.put(
+    2,
+    top + 10,
+    "A door's chance is its column's average, weighted by each habit's chance.",
+    paint.faint,
+  )
+}
+
+fn draw_habit_page(edit frame: Frame, review: Review) {
+  frame.put(2, 2, "How the evidence built up. Every habit began at 1/7.", paint.heading)
+  frame.put(2, 4, "after round", paint.faint)
+  for at, each in review.rounds {
+    end = 18 + 11 * at
+    paint.put_right(edit frame, end, 4, "{at + 1}", paint.faint)
+    for place, belief in each.beliefs {
+      style = belief_style(belief.afterward, each.beliefs.map(other => other.afterward))
+      paint.put_right(edit frame, end, 5 + place, belief.afterward.percent(), style)
+      frame.put(end + 1, 5 + place, bar(belief.afterward, 5), style)
+    }
+  }
+
+  last = review.rounds.last() else panic("a show has rounds")
+  frame.put(2, 13, "The exact odds when you guessed", paint.heading)
+  for place, belief in last.beliefs {
+    style = belief_style(belief.afterward, last.beliefs.map(other => other.afterward))
+    frame.put(4, 5 + place, belief.habit.title, paint.plain)
+    frame.put(4, 14 + place, belief.habit.title.pad_end(10) + "{belief.afterward}", style)
+    if belief.habit == review.guess { frame.put(48, 14 + place, "your guess", paint.yours) }
+    if belief.habit == review.habit { frame.put(61, 14 + place, "the host's habit", paint.heading) }
+  }
 }

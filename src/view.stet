@@ -1,7 +1,7 @@
 // Which screen is shown, and what each key does.
 import extra/term_ui as ui
 import extra/tui { Frame }
-import ./app { App }
+import ./app { App, last_page }
 import ./habit { Habit }
 import ./help_view
 import ./paint
@@ -32,7 +32,7 @@ fn screen(app: App) -> Frame {
   if app.shows_help {
     help_view.draw(edit frame)
   } else if app.stage is :reviewing(review) {
-    review_view.draw(edit frame, review)
+    review_view.draw(edit frame, review, app.page)
   } else {
     stage_view.draw(edit frame, app)
   }
@@ -56,7 +56,7 @@ fn handle_keys(edit app: App) {
     :guessing => for at, host in Habit.all {
       if is_digit_pressed(at + 1) { app.guess(host) }
     }
-    :reviewing(_) => if ui.is_pressed(:char('n')) { app.meet_next_host() }
+    :reviewing(_) => handle_review_keys(edit app)
   }
 }
 
@@ -68,4 +68,14 @@ fn handle_round_keys(edit app: App) {
   if ui.is_pressed(:char('s')) { app.choose(:stay) }
   if ui.is_pressed(:char('t')) { app.choose(:take_payment) }
   if is_go_on_pressed() { app.go_on() }
+}
+
+fn handle_review_keys(edit app: App) {
+  for round_page in 1..last_page {
+    if is_digit_pressed(round_page) { app.turn_to(round_page) }
+  }
+
+  if ui.is_pressed(:left) { app.turn_to(app.page - 1) }
+  if ui.is_pressed(:right) or is_go_on_pressed() { app.turn_to(app.page + 1) }
+  if ui.is_pressed(:char('n')) { app.meet_next_host() }
 }

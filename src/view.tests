@@ -113,3 +113,28 @@ test "the review grades decisions, luck and the guess separately" {
   expect screen_after("{sample_show}3").contains("You named Righty: wrong, but a sound guess.")
   expect screen_after("{sample_show}5").contains("You named Nervous: right, and a sound guess.")
 }
+
+const left = "\x1b[D"
+const right = "\x1b[C"
+
+test "the review's pages turn, and stop at each end" {
+  review = "{sample_show}4"
+  expect screen_after(review + left) == screen_after(review)
+  expect screen_after("{review}{right} {right}{left}").contains("Review: round 2")
+  expect screen_after("{review}6   ").contains("Review: the habit   Page 8 of 8")
+  expect screen_after("{review}6n{whole_show}1").contains("Review: summary")
+}
+
+test "a round's page has each choice's worth, and each habit's odds" {
+  text = screen_after("{sample_show}41")
+  expect text.contains("▶ stay        ━━             11.11        11%  1/9")
+  expect text.contains("  switch to 4 ━━━━━━━        50.00 best   50%  1/2")
+  expect text.contains("Nervous   40%  2/5" + " ".repeat(32) + "3%    63%    35%     50%")
+}
+
+test "a sound choice that lost is called sound" {
+  // The first round's prize is behind 4, and the second's behind 1, where 1 and 2 are worth the
+  // same.
+  text = screen_after("3s 32 3s 3s 3s 3s 12")
+  expect text.contains("Your choice was sound, and won 0 coins.") and text.contains("just bad luck")
+}
