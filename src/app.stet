@@ -1,5 +1,6 @@
 // Where the player is in the game, and what they can do there. It knows nothing about the screen.
 import random
+import ./cast { Host }
 import ./habit { Habit }
 import ./review { Review }
 import ./show { Show, round_count }
@@ -19,6 +20,8 @@ pub type Page = Int where 0 <= it <= last_page
 
 pub type App {
   rng: random.Rng,
+  first_host: Size,
+  hosts_met: Size = 0,
   pub readonly show: Show,
   pub readonly stage: Stage = :marking,
   // The door that the player has just tried to switch to, and couldn't.
@@ -30,8 +33,11 @@ pub type App {
 pub fn App.new(seed: i128) -> App {
   var rng = random.new(seed)
   show = Show.new(edit rng)
-  App { rng, show }
+  first_host = rng.below(cast.pairings)
+  App { rng, first_host, show }
 }
+
+pub fn App.host(self) -> Host { cast.host(@first_host, @hosts_met) }
 
 // A door's number marks it, or once the host has acted, switches to it.
 pub fn App.pick_door(edit self, door: Door) {
@@ -70,6 +76,7 @@ pub fn App.turn_to(edit self, page: Int) {
 pub fn App.meet_next_host(edit self) {
   if @stage is not :reviewing(_) { return }
   @show = Show.new(edit @rng)
+  @hosts_met += 1
   @page = 0
   @stage = :marking
 }

@@ -48,5 +48,5 @@ test "--seed chooses the game" with Env = FakeEnv { arguments: ["--seed", "1"] }
   (drawn, _) = Stdout.out.cut_bytes("\x1b[?1049l")
   var screen = tui.Pane.new(80, 24, 0)
   _ = screen.push(drawn)
-  expect screen.frame(0).text().contains("Door 4 it is!")
+  expect screen.frame(0).text().contains("Door 4 it is.")
 }

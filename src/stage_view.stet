@@ -1,13 +1,14 @@
 // The screen on which the rounds are played.
 import extra/tui { Frame }
 import ./app { App }
+import ./cast { Character, Host }
 import ./doors_view
 import ./notes_view
 import ./paint
 import ./show { round_count }
 import ./wall { Door, Round, Scene, doors, prize_coins }
 
-const speech_row = 11
+const host_row = 10
 
 pub fn draw(edit frame: Frame, app: App) {
   paint.title_bar(
@@ -20,17 +21,24 @@ pub fn draw(edit frame: Frame, app: App) {
     :revealing(round) => doors_view.draw_reveal(edit frame, round)
   }
 
-  frame.put(2, speech_row, speech(app), paint.strong)
+  draw_host(edit frame, app.host(), speech(app))
   notes_view.draw_habits(edit frame, is_numbered: app.stage is :guessing)
   notes_view.draw_notebook(edit frame, app.show.rounds, app.show.scene)
   paint.key_bar(edit frame, keys(app) + [("?", "rules"), ("q", "quit")])
+}
+
+fn draw_host(edit frame: Frame, host: Host, words: Str) {
+  frame.put(2, host_row, host.character.hat, paint.gold)
+  frame.put(2, host_row + 1, host.character.face, paint.gold)
+  frame.put(11, host_row, host.name, paint.gold)
+  frame.put(11, host_row + 1, words, paint.strong)
 }
 
 fn speech(app: App) -> Text {
   match app.stage {
     :marking => "One door hides {prize_coins} coins. Which will you mark?"
     :choosing(scene) => if app.refused is some(door) { refusal(scene, door) } else { offer(scene) }
-    :revealing(round) => outcome(round)
+    :revealing(round) => outcome(round, app.host().character)
     :guessing | :reviewing(_) => "That's the show! Now, can you name my little habit?"
   }
 }
@@ -52,14 +60,14 @@ fn refusal(scene: Scene, door: Door) -> Text {
   "I'm not offering a switch. Stay, or take the {scene.payment} coins."
 }
 
-fn outcome(round: Round) -> Text {
+fn outcome(round: Round, character: Character) -> Text {
   door = round.scene.door_for(round.choice)
     else return "Here are your {round.winnings()} coins. The prize was behind door {round.prize}."
   if door == round.prize {
-    return "Door {door} it is! You win {round.winnings()} coins."
+    return "{character.cheer} Door {door} it is. You win {round.winnings()} coins."
   }
 
-  "A goat! The prize was behind door {round.prize}."
+  "A goat! {character.gloat} The prize was behind door {round.prize}."
 }
 
 fn keys(app: App) -> List<(Text, Text)> {

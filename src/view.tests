@@ -23,8 +23,8 @@ test "marking a door opens three goats, and brings an offer" {
 
 test "each choice opens every door, and pays what it should" {
   (keys, words, coins) = each(
-    ("3s", "A goat! The prize was behind door 4.", 0),
-    ("34", "Door 4 it is!", 100),
+    ("3s", "The prize was behind door 4.", 0),
+    ("34", "Door 4 it is.", 100),
     ("35", "A goat!", 0),
     ("3t", "Here are your 30 coins.", 30),
   )
@@ -137,4 +137,9 @@ test "a sound choice that lost is called sound" {
   // same.
   text = screen_after("3s 32 3s 3s 3s 3s 12")
   expect text.contains("Your choice was sound, and won 0 coins.") and text.contains("just bad luck")
+}
+
+test "a show opens on the same screen wherever the prize is, apart from who's hosting" (seed: Int) {
+  (text, usual) = (screen_after("", seed), screen_after(""))
+  expect text.lines()[..10] == usual.lines()[..10] and text.lines()[12..] == usual.lines()[12..]
 }
