@@ -18,6 +18,10 @@ pub type Stage =
 pub const last_page = round_count + 1
 pub type Page = Int where 0 <= it <= last_page
 
+// A door rolls up like a shutter, a row at a time.
+pub const shutter_height = 5
+pub type ShutterRows = Int where 0 <= it <= shutter_height
+
 pub type App {
   rng: random.Rng,
   first_host: Size,
@@ -26,6 +30,8 @@ pub type App {
   pub readonly stage: Stage = :marking,
   // The door that the player has just tried to switch to, and couldn't.
   pub readonly refused: Door? = none,
+  // How much of each door that has just been opened is still covered.
+  pub readonly shutter_rows: ShutterRows = 0,
   pub readonly page: Page = 0,
   pub shows_help: Bool = true,
 }
@@ -44,6 +50,7 @@ pub fn App.pick_door(edit self, door: Door) {
   if @stage is :marking {
     @show.mark(door)
     @stage = :choosing(@show.scene else panic("a door was just marked"))
+    @shutter_rows = shutter_height
   } else {
     @choose(:switch(door))
   }
@@ -53,10 +60,15 @@ pub fn App.choose(edit self, choice: Choice) {
   if @stage is not :choosing(_) { return }
   if @show.choose(choice) {
     @stage = :revealing(@show.rounds.last() else panic("a round has just ended"))
+    @shutter_rows = shutter_height
     @refused = none
   } else if choice is :switch(door) {
     @refused = door
   }
+}
+
+pub fn App.raise_shutters(edit self) {
+  if @shutter_rows > 0 { @shutter_rows -= 1 }
 }
 
 pub fn App.go_on(edit self) {

@@ -17,8 +17,8 @@ pub fn draw(edit frame: Frame, app: App) {
   )
   match app.stage {
     :marking | :guessing | :reviewing(_) => doors_view.draw_closed(edit frame)
-    :choosing(scene) => doors_view.draw_scene(edit frame, scene)
-    :revealing(round) => doors_view.draw_reveal(edit frame, round)
+    :choosing(scene) => doors_view.draw_scene(edit frame, scene, app.shutter_rows)
+    :revealing(round) => doors_view.draw_reveal(edit frame, round, app.shutter_rows)
   }
 
   draw_host(edit frame, app.host(), speech(app))

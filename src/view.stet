@@ -9,6 +9,8 @@ import ./review_view
 import ./stage_view
 import ./wall { doors }
 
+const shutter_step = 60ms
+
 // This runs again after every key or timer, so it changes the state only inside a handler.
 pub fn show(edit app: App) {
   if ui.is_pressed(:char('q')) { ui.quit() }
@@ -21,6 +23,7 @@ pub fn show(edit app: App) {
     }
 
     handle_keys(edit app)
+    if app.shutter_rows > 0 and ui.every("shutters", shutter_step) { app.raise_shutters() }
     ui.canvas((edit frame) => {
       frame.put_frame((columns - paint.columns) / 2, (rows - paint.rows) / 2, screen(app))
     })

@@ -8,7 +8,15 @@ fn render(edit session: ui.Session, edit app: App) -> Text {
 fn screen_after(keys: Str, seed: Int = 1, size: (Int, Int) = (80, 24)) -> Text {
   var app = App.new(seed), session = ui.Session.new(size)
   session.send_keys(" {keys}")
-  render(edit session, edit app)
+  var text = render(edit session, edit app)
+
+  // Let the doors finish opening.
+  while session.next_timeout() is some(wait) {
+    session.advance(wait)
+    text = render(edit session, edit app)
+  }
+
+  text
 }
 
 // With seed 1 and door 3 marked, the host opens 1, 2 and 6, and the prize is behind 4.
@@ -142,4 +150,13 @@ test "a sound choice that lost is called sound" {
 test "a show opens on the same screen wherever the prize is, apart from who's hosting" (seed: Int) {
   (text, usual) = (screen_after("", seed), screen_after(""))
   expect text.lines()[..10] == usual.lines()[..10] and text.lines()[12..] == usual.lines()[12..]
+}
+
+test "doors roll up a row at a time" {
+  var app = App.new(1), session = ui.Session.new((80, 24))
+  session.send_keys(" 3")
+  expect render(edit session, edit app).count("    V    ") == 0
+  session.advance(60ms)
+  text = render(edit session, edit app)
+  expect text.count("    V    ") == 3 and text.count("(Y)") == 0
 }
