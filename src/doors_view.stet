@@ -39,8 +39,9 @@ fn draw_shutter(edit frame: Frame, door: Door, rows: ShutterRows) {
   }
 }
 
+// Labels a door on its sill.
 fn caption(edit frame: Frame, door: Door, text: Str, style: Style) {
-  paint.put_centered(edit frame, left_edge(door) + door_width / 2, top_row + 7, text, style)
+  paint.put_centered(edit frame, left_edge(door) + door_width / 2, top_row + 6, " {text} ", style)
 }
 
 pub fn draw_closed(edit frame: Frame) {
@@ -54,7 +55,7 @@ pub fn draw_scene(edit frame: Frame, scene: Scene, shutter_rows: ShutterRows) {
       draw_shutter(edit frame, door, shutter_rows)
     } else if door == scene.marked {
       draw_door(edit frame, door, panel, Style { color: :cyan }, paint.yours)
-      caption(edit frame, door, "▲ marked", paint.yours)
+      caption(edit frame, door, "MARKED", paint.yours)
     } else {
       draw_door(edit frame, door, panel, wood, paint.plain)
       if scene.offers_switch { caption(edit frame, door, "switch?", paint.faint) }
@@ -71,7 +72,7 @@ pub fn draw_reveal(edit frame: Frame, round: Round, shutter_rows: ShutterRows) {
     draw_door(edit frame, door, picture, style, if door == chosen { paint.yours } else { usual })
     if not scene.opened.has(door) { draw_shutter(edit frame, door, shutter_rows) }
     if door == chosen {
-      caption(edit frame, door, "▲ yours", paint.yours)
+      caption(edit frame, door, "YOURS", paint.yours)
     } else if door == scene.marked {
       caption(edit frame, door, "marked", paint.faint)
     }

@@ -17,7 +17,7 @@ test "q quits, and the terminal is put back" {
   Stdin.after(1s, " 3")
   Stdin.after(2s, "q")
   expect main() == 0 and Terminal.mode is :normal
-  expect Stdout.out.contains("marked")
+  expect Stdout.out.contains("MARKED")
 }
 
 test "Ctrl-C isn't a success" {
