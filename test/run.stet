@@ -1,6 +1,4 @@
 // Types into the built program, PROGRAM, on a terminal of its own, and checks what it draws.
-//
-// Keep this to starting, a key or two and quitting. Test whole screens with a ui.Session.
 import exec
 import net
 import settings
@@ -29,8 +27,25 @@ fn main() {
   terminal = Exec.stream(child, :input) else panic("it has no terminal")
   var screen = tui.Pane.new(80, 24, 0)
   wait_for(terminal, edit screen, "How to play")
-  terminal.add(" 3t".bytes)
-  wait_for(terminal, edit screen, "Here are your")
+  terminal.add(" ".bytes)
+
+  // Twenty whole shows, with every page of each review.
+  for _ in 0..20 {
+    for round in 1..=6 {
+      wait_for(terminal, edit screen, "Round {round} of 6")
+      terminal.add("{round}t".bytes)
+      wait_for(terminal, edit screen, "Here are your")
+      terminal.add(" ".bytes)
+    }
+
+    wait_for(terminal, edit screen, "name my little habit")
+    terminal.add("1".bytes)
+    for page in 1..=8 {
+      wait_for(terminal, edit screen, "Page {page} of 8")
+      terminal.add(if page < 8 { " " } else { "n" })
+    }
+  }
+
   terminal.add("q".bytes)
 
   // Read to the end, since it can't end while the terminal's buffer is full.
