@@ -28,6 +28,12 @@ pub fn grade_of(chosen: Fraction, on_offer: [Fraction]) -> Grade {
 pub fn judge(rounds: [Round], at: Size) -> Grade {
   require at < rounds.size
 
+  // Nobody is marked down for the best choice that was on offer, or praised for a worse one.
+  claim (result is :sound) == rounds[at].scene.choices().all(other => {
+    worth(rounds[at].choice, rounds[..at], rounds[at].scene)
+      .is_at_least(worth(other, rounds[..at], rounds[at].scene))
+  })
+
   (past, scene) = (rounds[..at], rounds[at].scene)
   on_offer = scene.choices().map(choice => worth(choice, past, scene))
   grade_of(worth(rounds[at].choice, past, scene), on_offer)

@@ -25,6 +25,9 @@ fn all_ways(past: [Round], scene: Scene) -> Int {
 
 // The chance that the prize is behind this door, when it's time to choose.
 pub fn of_door(prize: Door, past: [Round], scene: Scene) -> Fraction {
+  // A door that's been opened has no chance.
+  claim if scene.opened.has(prize) { result.numerator == 0 }
+
   Fraction(Habit.all.sum(host => ways_with(host, prize, past, scene)), all_ways(past, scene))
 }
 
