@@ -1,5 +1,4 @@
 // One host's show. Only this module knows the habit, and where the prizes still to come are.
-import arrays
 import random
 import ./habit { Dice, Habit }
 import ./wall { Choice, Door, Payment, Round, Scene }
@@ -13,13 +12,13 @@ type Deal { prize: Door, payment: Payment, dice: Dice }
 
 pub type Show {
   habit: Habit,
-  deals: [Deal; round_count],
+  deals: List<Deal>,
   pub readonly rounds: List<Round> = [],
   // The round that's waiting for a choice, once a door has been marked.
   pub readonly scene: Scene? = none,
   pub readonly guess: Habit? = none,
 }
-  claim @rounds.size <= round_count
+  claim @deals.size == round_count and @rounds.size <= round_count
   claim if @guess is not none { @rounds.size == round_count }
   // Each round ended with the prize where it was dealt, and was hosted by the one habit.
   claim every at, round in @rounds {
@@ -42,7 +41,7 @@ spec fn follows(scene: Scene, host: Habit, deal: Deal) -> Bool {
 pub fn Show.new(edit rng: random.Rng) -> Show {
   Show {
     habit: Habit.all[rng.below(Habit.all.size)],
-    deals: arrays.map([0; round_count], _ => draw_deal(edit rng)),
+    deals: List.filled_by(round_count, _ => draw_deal(edit rng)),
   }
 }
 

@@ -38,7 +38,7 @@ fn is_even(values: [Int], kinds: Int) -> Bool {
 test "habits, prizes and dice are drawn evenly, and the payment is no clue" {
   var rng = random.new(1)
   shows = List.filled_by(20_000, _ => Show.new(edit rng))
-  deals = shows.flat_map(show => copy show.deals[..])
+  deals = shows.flat_map(show => copy show.deals)
 
   expect is_even(shows.map(show => Int(show.habit)), 7)
   expect is_even(deals.map(deal => deal.prize * 100 + deal.payment), 6 * 6)
