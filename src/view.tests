@@ -160,3 +160,15 @@ test "doors roll up a row at a time" {
   text = render(edit session, edit app)
   expect text.count("    V    ") == 3 and text.count("(Y)") == 0
 }
+
+test "when no switch is offered, the screen says so, and one can't be made" {
+  seed = List.filled_by(100, n => n).first_where(n => screen_after("3", n).contains("No switching"))
+    else panic("two habits in seven often offer none")
+  expect not screen_after("3", seed).contains("switch?")
+
+  text = screen_after("3123456", seed)
+  expect text.count("(o o)") == 3 and text.contains("Coins 0")
+  expect wall.doors.any(
+    door => screen_after("3{door}", seed).contains("I'm not offering a switch.")
+  )
+}
