@@ -15,3 +15,24 @@
 4. The odds are exact, and use only what I had seen when I chose.
 5. A choice is sound if nothing on offer was worth more, whether it won or lost.
 6. Nothing on the screen gives away the prize or the habit before its time.
+
+## Other rules that a player would notice
+- Each host's habit is drawn afresh, so two hosts in a row can share one. No name comes up twice in
+  one sitting.
+- A host who favors some goats does so 2 times in 3, and settles ties at random. Otherwise they open
+  any goats. "Mostly" means an offer 4 times in 5 in that case, and 1 in 5 in the other.
+- The payment is drawn each round, in steps of 5, and says nothing about the prize or the habit.
+- Every door is opened after each round, even if you took the payment. So no choice buys more
+  information than another, and each is graded by that round's worth alone.
+- No odds or grades are shown until the review.
+- A choice that ties for best is sound. One within 5 coins of the best is close, and any other is
+  costly.
+- A show's letter is A+ if every choice was sound. Otherwise it goes by the worth given up: A up to
+  10 coins, B up to 30, C up to 60, and D beyond.
+- A guess at the habit is sound if no habit was likelier. It wins no coins, and doesn't affect the
+  letter.
+- Worths are shown rounded to hundredths of a coin, and totals and the letter use those amounts. A
+  single choice's grade uses the exact fractions.
+- A percentage is 0% or 100% only if it's exactly that.
+- In a terminal smaller than 80 by 24, the game waits, and you can only quit.
+- Nothing is saved, and q quits at once.
