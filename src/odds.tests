@@ -1,4 +1,4 @@
-import big { Nat }
+import ./model
 import ./samples
 
 test "a first round, worked by hand" {
@@ -26,83 +26,46 @@ test "the same scene means different things after different pasts" {
   expect of_door(3, leaning_left, scene).percent() == "86%"
 }
 
-// A model, written from the words on the help screen. It returns a chance, in 900ths.
-fn model_chance(host: Habit, scene: Scene, prize: Door) -> Int {
-  opened = doors.filter(door => scene.opened.has(door))
-  goats = doors.filter(door => door != prize and door != scene.marked)
-  if not opened.all(door => goats.has(door)) { return 0 }
-
-  ranks = goats.map(door => match host {
-    :lefty => door
-    :righty => 7 - door
-    :lazy => (door - scene.marked).abs()
-    :nervous => 7 - (door - prize).abs()
-    :fair | :tempter | :angel => 0
-  })
-
-  // A host who follows a taste never passes over a goat for one that they like less.
-  last_rank = ranks.sorted()[2]
-  is_favored = goats.all(door => {
-    rank = ranks[goats.find(door) else panic("it's one of them")]
-    rank == last_rank or (rank < last_rank) == opened.has(door)
-  })
-
-  ties =
-    combinations(ranks.count(rank => rank == last_rank), 3 - ranks.count(rank => rank < last_rank))
-  opening = (if is_favored { 120 / ties } else { 0 }) + 60 / combinations(goats.size, 3)
-
-  is_right = prize == scene.marked
-  offer = match host {
-    :tempter => if is_right { 4 } else { 1 }
-    :angel => if is_right { 1 } else { 4 }
-    else => 5
-  }
-
-  opening * if scene.offers_switch { offer } else { 5 - offer }
-}
-
-fn combinations(n: Int, k: Int) -> Int {
-  if k == 0 { 1 } else { combinations(n - 1, k - 1) * n / k }
-}
-
-fn nat(n: Int) -> Nat { Nat.from_u64(u64(n)) }
-
-// Whether `chance` is the share of all habits and doors, weighed by the model, that `holds` picks.
-fn agrees(chance: Fraction, past: [Round], scene: Scene, holds: fn(Habit, Door) -> Bool) -> Bool {
-  var part = Nat.zero(), whole = Nat.zero()
-  for host in Habit.all {
+test "every scene's ways agree with the model" {
+  host = each(Habit.all)
+  for scene in samples.all_scenes() {
     for prize in doors {
-      var weight = nat(model_chance(host, scene, prize))
-      for round in past {
-        weight = weight.mul(nat(model_chance(host, round.scene, round.prize)))
-      }
-
-      whole = whole.add(weight)
-      if holds(host, prize) { part = part.add(weight) }
+      expect host.ways(scene, prize) * 3 == model.likelihood(host, scene, prize)
     }
   }
-
-  common = part.gcd(whole)
-  part == nat(chance.numerator).mul(common) and whole == nat(chance.denominator).mul(common)
 }
 
-test "every scene's ways agree with the model" (host: Habit, scene: Scene) {
-  for prize in doors {
-    expect host.ways(scene, prize) * 3 == model_chance(host, scene, prize)
+test "the odds agree with the model, in lowest terms" (seed: Int) {
+  rounds = samples.random_rounds(seed)
+  for at, round in rounds {
+    (past, scene, seen) = (rounds[..at], round.scene, rounds[..at + 1])
+    for door in doors {
+      expect model.of_door(door, past, scene).is_exactly(of_door(door, past, scene))
+    }
+
+    for host in Habit.all {
+      expect model.of_habit_when_choosing(host, past, scene)
+        .is_exactly(of_habit_when_choosing(host, past, scene))
+      expect model.of_habit(host, seen).is_exactly(of_habit(host, seen))
+    }
   }
 }
 
-test "the odds agree with the model, in lowest terms" (seed: Int, host: Habit, door: Door) {
+test "a door's odds under one habit agree with the model" (seed: Int, door: Door) {
   rounds = samples.random_rounds(seed)
   for at, round in rounds {
-    (past, scene) = (rounds[..at], round.scene)
-    expect agrees(of_door(door, past, scene), past, scene, (_, prize) => prize == door)
-    expect agrees(
-      of_habit_when_choosing(host, past, scene),
-      past,
-      scene,
-      (other, _) => other == host,
-    )
+    for host in Habit.all {
+      chance = model.of_door_given(host, door, rounds[..at], round.scene) else continue
+      expect of_door_given(host, door, round.scene) is some(given) and chance.is_exactly(given)
+    }
+  }
+}
+
+test "a door has no odds under a habit only if that host would never have done this" {
+  host = each(Habit.all)
+  for scene in samples.all_scenes() {
+    expect (of_door_given(host, scene.marked, scene) is none)
+      == (model.of_door_given(host, scene.marked, [], scene) is none)
   }
 }
 

@@ -1,7 +1,7 @@
 // Rounds for the tests of several modules.
 import random
 import ./show { Show }
-import ./wall { Choice, Door, Opening, Round, Scene }
+import ./wall { Choice, Door, Opening, Round, Scene, doors }
 
 pub fn scene(marked: Door, opened: [Door; 3], offers_switch: Bool = true) -> Scene {
   Scene {
@@ -15,6 +15,26 @@ pub fn scene(marked: Door, opened: [Door; 3], offers_switch: Bool = true) -> Sce
 pub fn round(take seen: Scene, prize: Door, choice: Choice = :stay) -> Round {
   Round { scene: seen, choice, prize }
 }
+
+// Everything that a player can see when it's time to choose, apart from the payment.
+pub fn all_scenes() -> List<Scene> {
+  var scenes = List<Scene>()
+  for marked in doors {
+    others = doors.filter(door => door != marked)
+    for at, first_shut in others {
+      for second_shut in others[at + 1..] {
+        open = others.filter(door => door != first_shut and door != second_shut)
+        for offers_switch in [true, false] {
+          scenes.push(scene(marked, [open[0], open[1], open[2]], offers_switch))
+        }
+      }
+    }
+  }
+
+  scenes
+}
+
+expect Set.of(all_scenes()).size == 6 * 10 * 2
 
 // A whole show's rounds, played at random.
 pub fn random_rounds(seed: Int) -> List<Round> {
