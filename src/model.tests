@@ -1,9 +1,9 @@
-// A slow model of the odds, written from the words on the help screen. It uses big integers, and
-// none of the code that it checks.
+// A slow model of the odds and the grades, written from the words on the screens. It uses big
+// integers, and none of the code that it checks.
 import big { Nat }
 import ./fraction { Fraction }
 import ./habit { Habit }
-import ./wall { Door, Round, Scene, doors }
+import ./wall { Choice, Door, Round, Scene, doors }
 
 // The chance, in 900ths, that this host does this with the prize behind this door.
 pub fn likelihood(host: Habit, scene: Scene, prize: Door) -> Int {
@@ -54,6 +54,34 @@ pub fn Ratio.is_exactly(self, fraction: Fraction) -> Bool {
   @part == nat(fraction.numerator).mul(common) and @whole == nat(fraction.denominator).mul(common)
 }
 
+// This share of `scale`, to the nearest whole number. A half goes up.
+pub fn Ratio.rounded(self, scale: Int) -> Int {
+  doubled = @part.mul(nat(2 * scale)).add(@whole)
+  division = doubled.div_rem(@whole.mul(nat(2))) else panic("nothing is a share of nothing")
+  Int(division.quotient.to_u64() else panic("the game's amounts are small"))
+}
+
+pub fn Ratio.is_over(self, other: Ratio, margin: Int = 0) -> Bool {
+  raised = other.part.add(other.whole.mul(nat(margin)))
+  @part.mul(other.whole).compare(raised.mul(@whole)) > 0
+}
+
+pub fn Ratio.percent(self) -> Text {
+  if @part.is_zero() { return "0%" }
+  if @part == @whole { return "100%" }
+  match @rounded(100) {
+    0 => "<1%"
+    100 => ">99%"
+    else => "{@rounded(100)}%"
+  }
+}
+
+pub fn Ratio.in_lowest_terms(self) -> Text {
+  common = @part.gcd(@whole)
+  terms = [@part, @whole].filter_map(term => term.div_rem(common)?.quotient)
+  if terms[1] == nat(1) { "{terms[0]}" } else { "{terms[0]}/{terms[1]}" }
+}
+
 fn weight_of(host: Habit, past: [Round]) -> Nat {
   var weight = nat(1)
   for round in past {
@@ -98,4 +126,46 @@ pub fn of_door_given(host: Habit, door: Door, past: [Round], scene: Scene) -> Ra
   whole = of_habit_when_choosing(host, past, scene).part
   if whole.is_zero() { return none }
   Ratio { part: share(past, scene, (other, prize) => other == host and prize == door).part, whole }
+}
+
+// What can be chosen, in the order that the review lists it.
+pub fn choices(scene: Scene) -> List<Choice> {
+  var listed: List<Choice> = [:stay]
+  for door in doors {
+    is_other_shut_door = door != scene.marked and not scene.opened.has(door)
+    if scene.offers_switch and is_other_shut_door { listed.push(:switch(door)) }
+  }
+
+  listed + [:take_payment]
+}
+
+// The chance that a choice wins the prize, or none for the payment.
+pub fn chance_of(choice: Choice, past: [Round], scene: Scene) -> Ratio? {
+  match choice {
+    :stay => of_door(scene.marked, past, scene)
+    :switch(door) => of_door(door, past, scene)
+    :take_payment => none
+  }
+}
+
+pub fn worth(choice: Choice, past: [Round], scene: Scene) -> Ratio {
+  chance = chance_of(choice, past, scene)
+    else return Ratio { part: nat(scene.payment), whole: nat(1) }
+  Ratio { part: chance.part.mul(nat(100)), whole: chance.whole }
+}
+
+pub fn best_worth(past: [Round], scene: Scene) -> Ratio {
+  var best = worth(:stay, past, scene)
+  for choice in choices(scene) {
+    other = worth(choice, past, scene)
+    if other.is_over(best) { best = other }
+  }
+
+  best
+}
+
+pub fn grade(choice: Choice, past: [Round], scene: Scene) -> Str {
+  (best, chosen) = (best_worth(past, scene), worth(choice, past, scene))
+  if best.is_over(chosen, margin: 5) { return "costly" }
+  if best.is_over(chosen) { "close" } else { "sound" }
 }

@@ -1,5 +1,8 @@
+import ./habit { Habit }
+import ./model
 import ./samples
 import ./show { Record }
+import ./wall { Round }
 
 test "a lucky guess isn't called sound" {
   lucky = Review { rounds: [], habit: :fair, guess: :fair, likeliest: [:lefty] }
@@ -31,4 +34,158 @@ test "every fraction is shown whole" (seed: Int) {
 
   words = page_text(review, last_page).words().map(word => "{word}")
   for belief in review.rounds[5].beliefs { expect words.has("{belief.afterward}") }
+}
+
+// A page's rows, without their bars and with one space between words.
+fn page_rows(review: Review, page: Page) -> List<Text> {
+  page_text(review, page).lines().map(line => line.replace("━", "").words().list().join(" "))
+}
+
+fn hundredths(amount: Int) -> Text { "{amount / 100}.{(amount % 100).zero_pad(2)}" }
+
+fn model_signed(amount: Int) -> Text {
+  (if amount > 0 { "+" } else if amount < 0 { "-" } else { "" }) + hundredths(amount.abs())
+}
+
+fn model_name(choice: Choice) -> Text {
+  if choice is :switch(door) {
+    "switch to {door}"
+  } else if choice is :stay {
+    "stay"
+  } else {
+    "payment"
+  }
+}
+
+fn model_choice_row(choice: Choice, past: [Round], round: Round) -> Text {
+  var row: Text = if choice == round.choice { "▶ " } else { "" }
+  row += "{model_name(choice)} {hundredths(model.worth(choice, past, round.scene).rounded(100))}"
+  if model.grade(choice, past, round.scene) == "sound" { row += " best" }
+  if model.chance_of(choice, past, round.scene) is some(chance) {
+    row += " {chance.percent()} {chance.in_lowest_terms()}"
+  }
+
+  row
+}
+
+fn model_habit_row(host: Habit, past: [Round], round: Round) -> Text {
+  chance = model.of_habit_when_choosing(host, past, round.scene)
+  var row = "{host.title} {chance.percent()} {chance.in_lowest_terms()}"
+  for door in doors.filter(door => not round.scene.opened.has(door)) {
+    given =
+      model.of_door_given(host, door, past, round.scene) else return "{host.title} 0% ruled out"
+    row += " {given.percent()}"
+  }
+
+  "{row} {model.of_habit(host, past + [round]).percent()}"
+}
+
+fn check_round_pages(review: Review, rounds: [Round]) {
+  for at, round in rounds {
+    (rows, past) = (page_rows(review, at + 1), rounds[..at])
+    rating = model.grade(round.choice, past, round.scene)
+    expect rows[2].ends_with("Your choice was {rating}, and won {round.winnings()} coins.")
+
+    best = model.best_worth(past, round.scene).rounded(100)
+    gap = best - model.worth(round.choice, past, round.scene).rounded(100)
+    expect rows[3].contains("Nothing was worth more.") == (rating == "sound")
+    expect rows[3].contains("bad luck") == (rating == "sound" and round.winnings() == 0)
+    if gap > 0 {
+      expect rows[3].ends_with("The best was worth {hundredths(gap)} more.")
+    }
+
+    expect rows[6..11].filter(row => row != "")
+      == model.choices(round.scene).map(choice => model_choice_row(choice, past, round))
+
+    shut = doors.filter(door => not round.scene.opened.has(door)).map(door => "door {door}")
+    expect rows[12] == "habit chance exactly {shut.join(" ")} reveal"
+    expect rows[13..20] == Habit.all.map(host => model_habit_row(host, past, round))
+  }
+}
+
+fn check_summary(review: Review, rounds: [Round]) {
+  rows = page_rows(review, 0)
+  var all_chosen = 0, all_best = 0, all_won = 0, sound = 0
+  for at, round in rounds {
+    (past, scene, won) = (rounds[..at], round.scene, round.winnings())
+    rating = model.grade(round.choice, past, scene)
+    chosen = model.worth(round.choice, past, scene).rounded(100)
+    best = model.best_worth(past, scene).rounded(100)
+    amounts = "{hundredths(chosen)} {hundredths(best)} {won} {model_signed(100 * won - chosen)}"
+    expect rows[10 + at].ends_with(" {model_name(round.choice)} {rating} {amounts}")
+
+    all_chosen += chosen
+    all_best += best
+    all_won += won
+    if rating == "sound" { sound += 1 }
+  }
+
+  (worth, luck) = (hundredths(all_chosen), model_signed(100 * all_won - all_chosen))
+  expect rows[16] == "total {worth} {hundredths(all_best)} {all_won} {luck}"
+  expect rows[4] == "Luck {luck} Your choices were worth {worth} coins. You won {all_won}."
+
+  given_up = all_best - all_chosen
+  letter = ["A", "B", "C", "D"][[10, 30, 60].count(limit => given_up > 100 * limit)]
+  amount: Text = if given_up == 0 { "under 0.01" } else { hundredths(given_up) }
+  expect rows[2]
+    == if sound == 6 {
+      "Decisions A+ Every choice was sound."
+    } else {
+      "Decisions {letter} {sound} of 6 sound. You gave up {amount} coins of worth."
+    }
+}
+
+fn check_habit_page(review: Review, record: Record) {
+  rows = page_rows(review, last_page)
+  for at, host in Habit.all {
+    chances = List.filled_by(6, played => model.of_habit(host, record.rounds[..played + 1]))
+    expect rows[5 + at] == "{host.title} {chances.map(chance => chance.percent()).join(" ")}"
+
+    var row = "{host.title} {chances[5].in_lowest_terms()}"
+    if host == record.guess { row += " your guess" }
+    if host == record.habit { row += " the host's habit" }
+    expect rows[14 + at] == row
+  }
+
+  guessed = model.of_habit(record.guess, record.rounds)
+  likelier = Habit.all.filter(host => model.of_habit(host, record.rounds).is_over(guessed))
+  verdict = page_rows(review, 0)[7]
+  expect verdict.contains("a sound guess") == likelier.is_empty()
+  expect verdict.contains(": right") == (record.guess == record.habit)
+  for host in Habit.all {
+    if verdict.contains("{host.title} was likelier") { expect likelier.has(host) }
+  }
+}
+
+// Compares every number and grade on a review's eight pages with the model.
+fn check_pages(record: Record) {
+  review = Review(record)
+  check_summary(review, record.rounds)
+  check_round_pages(review, record.rounds)
+  check_habit_page(review, record)
+}
+
+test "the review's pages agree with the model" (seed: Int, guess: Habit, truth: Habit) {
+  check_pages(Record { rounds: samples.random_rounds(seed), guess, habit: truth })
+}
+
+test "the pages agree with the model when one round comes up six times" {
+  // Such a show has the longest fractions, and the chances nearest to 0 and 1.
+  scene = each(
+    samples.scene(4, [1, 2, 3]),
+    samples.scene(1, [2, 3, 4]),
+    samples.scene(6, [1, 2, 3]),
+    samples.scene(2, [1, 4, 6], false),
+  )
+  for prize in doors.filter(door => not scene.opened.has(door)) {
+    rounds = List.filled(6, samples.round(scene, prize))
+    check_pages(Record { rounds, guess: :lefty, habit: :tempter })
+  }
+}
+
+test "a show of sound choices is praised, even if it won nothing" {
+  rounds = List.filled(6, samples.round(samples.scene(4, [1, 2, 3]), 6, :switch(5)))
+  record = Record { rounds, guess: :fair, habit: :fair }
+  expect page_rows(Review(record), 0)[2] == "Decisions A+ Every choice was sound."
+  check_pages(record)
 }
