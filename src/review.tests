@@ -35,8 +35,38 @@ test letter_for {
   0     => "A"
   10_00 => "A"
   10_01 => "B"
+  30_00 => "B"
   30_01 => "C"
+  60_00 => "C"
   60_01 => "D"
+}
+
+// The letter for a show whose two poor choices gave up these amounts.
+fn letter_after(first: Coins, second: Coins) -> Text {
+  review = review_of([samples.round(first_scene, 4, :stay)])
+  poor = review.rounds[0]
+  rounds =
+    [first, second].map(amount => RoundReview { ..poor, best_worth: poor.chosen_worth + amount })
+  Review { ..review, rounds }.letter()
+}
+
+test letter_after {
+  5, 5      => "A"
+  5, 5.01   => "B"
+  10, 20    => "B"
+  10.01, 20 => "C"
+  25, 35    => "C"
+  25, 35.01 => "D"
+}
+
+test "a choice that gave up less than 0.01 isn't sound, and costs the A+" {
+  review = review_of(samples.near_miss(6))
+  last = review.rounds[5]
+  expect last.grade == :close and last.chosen_worth == last.best_worth
+  expect last.alternatives.filter(each => each.is_best).map(each => each.choice) == [:switch(2)]
+  expect review.sound_count() == 5 and review.given_up() == 0 and review.letter() == "A"
+
+  expect review_of(samples.near_miss(2)).letter() == "A+"
 }
 
 test "the true habit changes nothing but its own line" (seed: Int, truth: Habit) {

@@ -189,3 +189,12 @@ test "a show of sound choices is praised, even if it won nothing" {
   expect page_rows(Review(record), 0)[2] == "Decisions A+ Every choice was sound."
   check_pages(record)
 }
+
+test "a choice that gave up less than 0.01 is said to" {
+  record = Record { rounds: samples.near_miss(6), guess: :fair, habit: :fair }
+  review = Review(record)
+  expect page_rows(review, 0)[2]
+    == "Decisions A 5 of 6 sound. You gave up under 0.01 coins of worth."
+  expect page_rows(review, 6)[3].ends_with("The best was worth under 0.01 more.")
+  check_pages(record)
+}

@@ -16,6 +16,13 @@ pub fn round(take seen: Scene, prize: Door, choice: Choice = :stay) -> Round {
   Round { scene: seen, choice, prize }
 }
 
+// Five sound choices, and then a switch to this door. Door 2 is the best, and door 6 is worth less
+// by 0.00008 coins.
+pub fn near_miss(last_switch: Door) -> List<Round> {
+  List.filled(5, round(scene(1, [4, 5, 6]), 1, :switch(2)))
+    + [round(scene(3, [1, 4, 5]), 6, :switch(last_switch))]
+}
+
 // Everything that a player can see when it's time to choose, apart from the payment.
 pub fn all_scenes() -> List<Scene> {
   var scenes = List<Scene>()
