@@ -1,3 +1,5 @@
+import ./evenness { Draw }
+
 fn seeded(seed: Int) -> Show {
   var rng = random.new(seed)
   Show.new(edit rng)
@@ -45,4 +47,46 @@ test "habits, prizes and dice are drawn evenly, and the payment is no clue" {
   expect is_even(deals.map(deal => deal.dice.pick * 10 + deal.dice.taste), 20 * 3)
   expect is_even(deals.map(deal => deal.dice.offer * 10 + deal.prize), 5 * 6)
   expect is_even(shows.map(show => show.deals[0].prize * 10 + show.deals[1].prize), 6 * 6)
+}
+
+fn deal_draws(deal: Deal) -> List<Draw> {
+  payment = [15, 20, 25, 30, 35, 40].find(deal.payment) else panic("payments go in steps of 5")
+  [
+    Draw { value: deal.prize - 1, sides: 6 },
+    Draw { value: payment, sides: 6 },
+    Draw { value: deal.dice.taste, sides: 3 },
+    Draw { value: deal.dice.pick, sides: 20 },
+    Draw { value: deal.dice.offer, sides: 5 },
+  ]
+}
+
+// All that was drawn for a show, with the habit first.
+pub fn draws(show: Show) -> List<Draw> {
+  [Draw { value: Int(show.habit), sides: 7 }] + show.deals.flat_map(deal => deal_draws(deal))
+}
+
+fn many_draws(count: Size) -> List<List<Draw>> {
+  var rng = random.new(2)
+  List.filled_by(count, _ => draws(Show.new(edit rng)))
+}
+
+test "no draw of a show says anything about another, in the same round or a different one" {
+  shows = many_draws(10_000)
+  expect shows[0].size == 1 + 6 * 5
+  for first in 0..shows[0].size {
+    for second in 0..first {
+      expect evenness.is_even(shows.map(drawn => drawn[first].joined(drawn[second])))
+    }
+  }
+}
+
+test "the habit and a round's five draws are independent when they're all taken together" {
+  shows = many_draws(30_000)
+  for round in 0..round_count {
+    expect evenness.is_even(shows.map(drawn => {
+      var together = drawn[0]
+      for draw in drawn[1 + 5 * round..][..5] { together = together.joined(draw) }
+      together
+    }))
+  }
 }
