@@ -64,3 +64,8 @@ test "no name comes up twice in one sitting" {
 
   expect names.size == 70
 }
+
+// A new game with the same first host as this seed's, but the given show.
+pub fn with_show(seed: Int, take show: Show) -> App {
+  App { ..App.new(seed), show, rng: random.new(Int.max_value()) }
+}

@@ -1,0 +1,87 @@
+// Nothing gives away a prize or the habit before its time. These tests type the same keys into two
+// games that have different secrets, but whose hosts happen to act alike, and compare every frame,
+// with its colors.
+import random
+import extra/term_ui as ui
+import extra/tui { Run }
+import ./app { App }
+import ./habit { Habit }
+import ./samples
+import ./show { Show }
+import ./view
+import ./wall { Round, doors }
+
+// A frame, the keys that it listens for, and how long it is until the next.
+data Sight { runs: List<List<Run>>, keys: List<tui.Event>, wait: Duration? }
+
+type Game { app: App, session: ui.Session = ui.Session.new((80, 24)) }
+
+// Returns all that's seen after typing this key, until the doors have stopped moving.
+fn Game.press(edit self, key: Str) -> List<Sight> {
+  @session.send_keys(key)
+  var sights = List<Sight>()
+  loop {
+    frame =
+      @session.render((edit provider) => with ui.View = edit provider { view.show(edit @app) })
+    wait = @session.next_timeout()
+    sights.push(Sight { runs: frame.runs(), keys: @session.active_events(), wait })
+    @session.advance(wait else return sights)
+  }
+}
+
+// Marks the door, looks at the rules, and tries every switch that will be refused.
+fn keys_before_choosing(round: Round) -> Text {
+  refused = doors.filter(door => not round.scene.allows(:switch(door)))
+  "{round.scene.marked}??" + refused.map(door => "{door}").join("")
+}
+
+fn keys_for(round: Round) -> Text {
+  choice: Text = match round.choice {
+    :stay => "s"
+    :switch(door) => "{door}"
+    :take_payment => "t"
+  }
+
+  "{keys_before_choosing(round)}{choice} "
+}
+
+fn check_alike(seed: Int, take first: Show, take second: Show, keys: Str) {
+  var one = Game { app: app.with_show(seed, first) }
+  var other = Game { app: app.with_show(seed, second) }
+  for key in " {keys}".chars { expect one.press("{key}") == other.press("{key}") }
+}
+
+// The show that `samples.random_rounds` plays.
+fn real_show(seed: Int) -> Show {
+  var rng = random.new(seed)
+  Show.new(edit rng)
+}
+
+test "every habit that fits a show looks the same, up to the guess" (seed: Int) {
+  set_time_limit(120s)
+
+  rounds = samples.random_rounds(seed)
+  twins = Habit.all.filter_map(host => show.lookalike(host, rounds, none, seed))
+
+  // Tempter and Angel can do anything that another host can.
+  expect twins.size >= 2
+  for twin in twins {
+    check_alike(seed, real_show(seed), twin, rounds.map(round => keys_for(round)).join("") + "??")
+  }
+}
+
+type RoundIndex = Int where 0 <= it < show.round_count
+
+test "a round looks the same until the choice, wherever the prize is" (seed: Int, at: RoundIndex) {
+  set_time_limit(120s)
+
+  var rng = random.new(seed)
+  rounds = samples.random_rounds(seed)
+  (past, round) = (rounds[..at], rounds[at])
+  keys = past.map(each => keys_for(each)).join("") + keys_before_choosing(round)
+  for prize in doors.filter(door => not round.scene.opened.has(door)) {
+    twins = Habit.all.filter_map(host => show.lookalike(host, past, (round.scene, prize), seed))
+    twin = rng.choice(twins) else panic("Tempter can do anything")
+    check_alike(seed, real_show(seed), twin, keys)
+  }
+}
