@@ -24,7 +24,15 @@ const taste_hits = 2
 // A host picks among 1, 2, 4 or 10 openings, and each of those divides this evenly.
 pub const pick_sides = 20
 
+// A host who mostly offers in one case does so 4 times in 5 then, and 1 in 5 in the other.
 pub const offer_sides = 5
+const likely_offers = 4
+const unlikely_offers = 1
+
+// Those odds as the screens give them.
+pub const favors_odds: Text = "{taste_hits} times in {taste_sides}"
+pub const mostly_odds: Text = "{likely_offers} times in {offer_sides}"
+pub const otherwise_odds: Text = "{unlikely_offers} in {offer_sides}"
 
 type TasteRoll = Int where 0 <= it < taste_sides
 type PickRoll = Int where 0 <= it < pick_sides
@@ -73,11 +81,11 @@ fn Taste.favorites(self, prize: Door, marked: Door) -> List<Opening> {
 
 // How many sides of the offer's die lead to an offer.
 table offer_hits(offer: Offer, is_right: Bool) -> Int {
-  :always            | _     => 5
-  :mostly_when_right | true  => 4
-  :mostly_when_right | false => 1
-  :mostly_when_wrong | true  => 1
-  :mostly_when_wrong | false => 4
+  :always            | _     => offer_sides
+  :mostly_when_right | true  => likely_offers
+  :mostly_when_right | false => unlikely_offers
+  :mostly_when_wrong | true  => unlikely_offers
+  :mostly_when_wrong | false => likely_offers
 }
 
 pub fn Habit.open_doors(self, prize: Door, marked: Door, dice: Dice) -> Opening {

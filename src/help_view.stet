@@ -1,17 +1,18 @@
 // The rules, with every number that the odds depend on. The game opens on this screen.
 import extra/tui { Frame }
-import ./habit { Habit }
+import ./habit { Habit, favors_odds, mostly_odds, otherwise_odds }
 import ./paint
+import ./wall { prize_coins }
 
-const how_to_play = """
-  Six doors hide five goats and a prize of 100 coins, placed at random. You
+const how_to_play: Text = """
+  Six doors hide five goats and a prize of {prize_coins} coins, placed at random. You
   mark a door, and the host opens three others, all goats. Then you may stay,
   take a small payment, or switch doors if the host offers that.
   """
 
-const small_print = """
-  Favors: does so 2 times in 3, and otherwise opens goats at random. Ties are
-  settled at random. Mostly: offers 4 times in 5 then, and 1 in 5 otherwise.
+const small_print: Text = """
+  Favors: does so {favors_odds}, and otherwise opens goats at random. Ties are
+  settled at random. Mostly: offers {mostly_odds} then, and {otherwise_odds} otherwise.
   Tempter and Angel open goats at random. The others always offer a switch.
   The payment, and the host's looks and patter, tell you nothing.
   """

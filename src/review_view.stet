@@ -2,7 +2,7 @@
 import extra/tui { Frame, Style }
 import ./app { Page, last_page }
 import ./fraction { Fraction }
-import ./grade { Grade }
+import ./grade { Grade, close_margin }
 import ./notes_view
 import ./odds
 import ./paint
@@ -54,10 +54,10 @@ pub fn draw(edit frame: Frame, review: Review, page: Page) {
   ])
 }
 
-const glossary = """
+const glossary: Text = """
   Worth is what a choice wins on average, given only what you had seen.
   Luck is what you won, less that worth. It never changes a grade.
-  Sound: nothing was worth more. Close: within 5 coins. Costly: further off.
+  Sound: nothing was worth more. Close: within {close_margin} coins. Costly: further off.
   """
 
 fn draw_summary(edit frame: Frame, review: Review) {
@@ -212,7 +212,8 @@ fn draw_beliefs(edit frame: Frame, top: Int, each: RoundReview) {
 }
 
 fn draw_habit_page(edit frame: Frame, review: Review) {
-  frame.put(2, 2, "How the evidence built up. Every habit began at 1/7.", paint.heading)
+  prior = odds.of_habit(review.habit, [])
+  frame.put(2, 2, "How the evidence built up. Every habit began at {prior}.", paint.heading)
   frame.put(2, 4, "after round", paint.faint)
   for at, each in review.rounds {
     end = 18 + 11 * at

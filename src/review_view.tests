@@ -124,6 +124,8 @@ fn check_summary(review: Review, rounds: [Round]) {
   expect rows[16] == "total {worth} {hundredths(all_best)} {all_won} {luck}"
   expect rows[4] == "Luck {luck} Your choices were worth {worth} coins. You won {all_won}."
 
+  expect rows[20].contains("Close: within 5 coins.")
+
   given_up = all_best - all_chosen
   letter = ["A", "B", "C", "D"][[10, 30, 60].count(limit => given_up > 100 * limit)]
   amount: Text = if given_up == 0 { "under 0.01" } else { hundredths(given_up) }
@@ -137,6 +139,7 @@ fn check_summary(review: Review, rounds: [Round]) {
 
 fn check_habit_page(review: Review, record: Record) {
   rows = page_rows(review, last_page)
+  expect rows[2].ends_with("Every habit began at {model.of_habit(:fair, []).in_lowest_terms()}.")
   for at, host in Habit.all {
     chances = List.filled_by(6, played => model.of_habit(host, record.rounds[..played + 1]))
     expect rows[5 + at] == "{host.title} {chances.map(chance => chance.percent()).join(" ")}"

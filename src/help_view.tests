@@ -1,0 +1,104 @@
+// These tests watch what the hosts really do, and expect the screens to say so.
+import ./fraction { Fraction }
+import ./habit { Dice }
+import ./notes_view
+import ./samples
+import ./wall { Door, Opening, doors }
+
+fn drawn_text(paint_on: fn(edit Frame)) -> Text {
+  var frame = Frame.new((paint.columns, paint.rows))
+  paint_on(edit frame)
+  frame.text().words().list().join(" ")
+}
+
+fn help() -> Text { drawn_text((edit frame) => draw(edit frame)) }
+
+fn legend() -> Text {
+  drawn_text((edit frame) => notes_view.draw_habits(edit frame, false))
+}
+
+// The share of all rolls of the dice for which this happens.
+fn how_often(happens: fn(Dice) -> Bool) -> Fraction {
+  var hits = 0, rolls = 0
+  for taste in 0..habit.taste_sides {
+    for pick in 0..habit.pick_sides {
+      for offer in 0..habit.offer_sides {
+        rolls += 1
+        if happens(Dice { taste, pick, offer }) { hits += 1 }
+      }
+    }
+  }
+
+  Fraction(hits, rolls)
+}
+
+fn times(share: Fraction) -> Text { "{share.numerator} times in {share.denominator}" }
+
+test "a host favors their goats as often as the help and the legend say" {
+  // The prize, the mark, and the one opening of the four that this host likes best.
+  (host, prize, marked, favorite) = each(
+    (Habit.lefty, 6, 5, Opening { left: 1, middle: 2, right: 3 }),
+    (Habit.righty, 1, 2, Opening { left: 4, middle: 5, right: 6 }),
+    (Habit.lazy, 6, 1, Opening { left: 2, middle: 3, right: 4 }),
+    (Habit.nervous, 1, 5, Opening { left: 3, middle: 4, right: 6 }),
+  )
+  seen = how_often(dice => host.open_doors(prize, marked, dice) == favorite)
+
+  // It also comes up at random, so seen = favored + (1 - favored) / 4.
+  favored = Fraction(4 * seen.numerator - seen.denominator, 3 * seen.denominator)
+  expect help().contains("Favors: does so {times(favored)}, and otherwise opens goats at random.")
+  expect legend().contains("Favors: {times(favored)}.")
+}
+
+fn offer_share(host: Habit, is_right: Bool) -> Fraction {
+  how_often(dice => host.offers_switch(1, if is_right { 1 } else { 2 }, dice))
+}
+
+test "a host offers a switch as often as the help and the legend say" {
+  host = each(Habit.all)
+  if not host.summary.starts_with("offers a switch mostly") {
+    expect offer_share(host, true) == Fraction(1, 1) and offer_share(host, false) == Fraction(1, 1)
+    return
+  }
+
+  is_right = host.summary.ends_with("when you're right")
+  (often, seldom) = (offer_share(host, is_right), offer_share(host, not is_right))
+  expect help().contains(
+    "Mostly: offers {times(often)} then, and {seldom.numerator} in {seldom.denominator} otherwise."
+  )
+  expect legend().contains("Mostly: {times(often)}.")
+}
+
+test "the help names the hosts who may offer no switch, and they do open goats at random" {
+  withholders = Habit.all.filter(host => offer_share(host, true) != Fraction(1, 1))
+  names = withholders.map(host => host.title).join(" and ")
+  expect help().contains(". {names} open goats at random. The others always offer a switch.")
+  for host in withholders + [:fair] {
+    for scene in samples.all_scenes().filter(scene => scene.marked == 1) {
+      expect how_often(dice => host.open_doors(1, 1, dice) == scene.opened) == Fraction(1, 10)
+    }
+  }
+}
+
+const numbers = ["no", "one", "two", "three", "four", "five", "six", "seven", "eight", "nine"]
+
+test "the help counts the doors, the coins, the habits and the rounds of a real show" {
+  rounds = samples.random_rounds(1)
+  scene = rounds[0].scene
+  opened = doors.count(door => scene.opened.has(door))
+  won = samples.round(scene, scene.marked).winnings()
+
+  text = help().lower_ascii()
+  expect text.contains(
+    "{numbers[doors.size]} doors hide {numbers[doors.size - 1]} goats and a prize of {won} coins"
+  )
+  expect text.contains("the host opens {numbers[opened]} others")
+  expect text.contains("all {numbers[Habit.all.size]} are equally likely")
+  expect text.contains("after {numbers[rounds.size]} rounds")
+}
+
+test "the help and the legend list every habit whole" {
+  for host in Habit.all {
+    for text in [help(), legend()] { expect text.contains("{host.title} {host.summary}") }
+  }
+}
