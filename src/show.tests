@@ -126,3 +126,7 @@ pub fn lookalike(host: Habit, rounds: [Round], next: (Scene, Door)?, seed: Int) 
   while deals.size < round_count { deals.push(draw_deal(edit rng)) }
   Show { habit: host, deals }
 }
+
+pub fn prizes(show: Show) -> List<Door> { show.deals.map(deal => deal.prize) }
+
+pub fn true_habit(show: Show) -> Habit { show.habit }

@@ -1,3 +1,8 @@
+import random
+import ./review { Review }
+import ./show as shows { Record }
+import ./wall { Choice, Door, Round, Scene }
+
 // A Session runs the view with no terminal.
 
 fn render(edit session: ui.Session, edit app: App) -> Text {
@@ -171,4 +176,89 @@ test "when no switch is offered, the screen says so, and one can't be made" {
   expect wall.doors.any(
     door => screen_after("3{door}", seed).contains("I'm not offering a switch.")
   )
+}
+
+// Types a key, and returns the rows of the screen once the doors have finished opening.
+fn press(edit session: ui.Session, edit app: App, key: Str) -> List<Text> {
+  session.send_keys(key)
+  _ = render(edit session, edit app)
+  while session.next_timeout() is some(wait) {
+    session.advance(wait)
+    _ = render(edit session, edit app)
+  }
+
+  render(edit session, edit app).lines().map(line => "{line}")
+}
+
+// The doors on which this row of the screen has this mark.
+fn doors_with(row: Str, mark: Str) -> List<Door> {
+  cells = row.pad_end(240).char_list()
+  doors.filter(door => cells[13 * door - 11..][..11].map(cell => "{cell}").join("").contains(mark))
+}
+
+fn notebook_line(scene: Scene, prize: Door?) -> Text {
+  cells = doors.map(door => {
+    shut = if prize is none { "?" } else if door == prize { "$" } else { "·" }
+    cell = if scene.opened.has(door) { "g" } else { shut }
+    if door == scene.marked { "[{cell}]" } else { " {cell} " }
+  })
+
+  cells.join("") + if scene.offers_switch { " yes" } else { " no" }
+}
+
+// Plays one round at random, and checks the screens against where the prize was dealt.
+fn play_round(edit session: ui.Session, edit app: App, edit rng: random.Rng, prize: Door) -> Round {
+  (marked, line) = (1 + rng.below(6), 15 + app.show.rounds.size)
+  asking = press(edit session, edit app, "{marked}")
+  scene = app.show.scene else panic("a door was marked")
+  open = doors_with(asking[4], "(o o)")
+  expect open == [scene.opened.left, scene.opened.middle, scene.opened.right]
+  expect not open.has(prize) and not open.has(marked)
+  expect doors_with(asking[8], "MARKED") == [marked]
+  expect doors_with(asking[8], "switch?") == doors.filter(door => scene.allows(:switch(door)))
+  expect asking[11].contains("take {scene.payment} coins?")
+  expect asking[line].ends_with(notebook_line(scene, none))
+
+  choice = rng.choice(scene.choices()) else panic("staying is always allowed")
+  (key, yours): (Text, List<Door>) = match choice {
+    :stay => ("s", [marked])
+    :switch(door) => ("{door}", [door])
+    :take_payment => ("t", [])
+  }
+
+  won = if choice is :take_payment { scene.payment } else if yours.has(prize) { 100 } else { 0 }
+  coins = app.show.winnings() + won
+  reveal_rows = press(edit session, edit app, key)
+  expect doors_with(reveal_rows[4], "|100|") == [prize]
+  expect doors_with(reveal_rows[4], "(o o)") == doors.filter(door => door != prize)
+  expect doors_with(reveal_rows[8], "YOURS") == yours
+  expect reveal_rows[11].lower_ascii().contains("door {prize}")
+  expect reveal_rows[0].ends_with("Round {line - 14} of 6   Coins {coins}")
+  expect reveal_rows[line].ends_with(notebook_line(scene, prize))
+
+  _ = press(edit session, edit app, " ")
+  Round { scene, choice, prize }
+}
+
+test "two shows in a row are drawn as they were dealt, and reviewed as they were played" (
+  seed: Int,
+) {
+  var app = App.new(seed), session = ui.Session.new((80, 24)), rng = random.new(seed)
+  _ = press(edit session, edit app, " ")
+  for _ in 0..2 {
+    (prizes, habit) = (shows.prizes(app.show), shows.true_habit(app.show))
+    rounds = prizes.map(prize => play_round(edit session, edit app, edit rng, prize))
+    guess = rng.below(7)
+    summary = press(edit session, edit app, "{guess + 1}")
+    expect app.stage == :reviewing(Review(Record { rounds, guess: Habit.all[guess], habit }))
+    for at, round in rounds {
+      sketch = notebook_line(round.scene, round.prize)
+      expect summary[10 + at].contains(sketch)
+      expect press(edit session, edit app, "{at + 1}")[3].contains(sketch)
+    }
+
+    expect summary[6].contains(habit.title)
+      and summary[7].contains("You named {Habit.all[guess].title}")
+    _ = press(edit session, edit app, "n")
+  }
 }
