@@ -1,4 +1,6 @@
 // The habits that a host can have: what a host does, and how likely each thing is.
+part proofs/habit
+
 import ./wall { Door, Opening, Scene, door_count }
 
 // Which goats a host likes to show.
@@ -55,6 +57,12 @@ fn list_openings() -> List<Opening> {
 }
 
 fn legal_openings(prize: Door, marked: Door) -> List<Opening> {
+  claim never panics
+  claim 1 <= result.size <= 20
+  claim every opening: Opening {
+    result.has(opening) == (not opening.has(prize) and not opening.has(marked))
+  }
+
   all_openings.filter(opening => not opening.has(prize) and not opening.has(marked))
 }
 
@@ -72,8 +80,18 @@ fn Taste.score(self, opening: Opening, prize: Door, marked: Door) -> Int {
   [opening.left, opening.middle, opening.right].sum(door => @liking(door, prize, marked))
 }
 
+spec fn Taste.is_best(self, opening: Opening, prize: Door, marked: Door) -> Bool {
+  not opening.has(prize) and not opening.has(marked) and every other: Opening {
+    other.has(prize)
+      or other.has(marked)
+      or @score(other, prize, marked) <= @score(opening, prize, marked)
+  }
+}
+
 // The legal openings that suit this taste best. There's more than one if they tie.
 fn Taste.favorites(self, prize: Door, marked: Door) -> List<Opening> {
+  claim every opening in result { @is_best(opening, prize, marked) }
+
   legal = legal_openings(prize, marked)
   best = legal.map(opening => @score(opening, prize, marked)).max()
   legal.filter(opening => @score(opening, prize, marked) == best)
@@ -88,8 +106,34 @@ table offer_hits(offer: Offer, is_right: Bool) -> Int {
   :mostly_when_wrong | false => likely_offers
 }
 
+// Whether the list of habits says that this host would rather show one goat than another.
+spec fn Habit.prefers(self, goat: Door, other: Door, prize: Door, marked: Door) -> Bool {
+  match self {
+    :lefty => goat < other
+    :righty => goat > other
+    :lazy => (goat - marked).abs() < (other - marked).abs()
+    :nervous => (goat - prize).abs() > (other - prize).abs()
+    :fair | :tempter | :angel => false
+  }
+}
+
+// Whether this opening passes over no goat for one that the host likes less.
+spec fn Habit.is_favored(self, opening: Opening, prize: Door, marked: Door) -> Bool {
+  every shown: Door, hidden: Door {
+    if opening.has(shown) and not opening.has(hidden) and hidden != prize and hidden != marked {
+      not @prefers(hidden, shown, prize, marked)
+    }
+  }
+}
+
 pub fn Habit.open_doors(self, prize: Door, marked: Door, dice: Dice) -> Opening {
+  claim never panics
   claim not result.has(prize) and not result.has(marked)
+
+  // The host follows their taste on two sides of the die.
+  claim if dice.taste < 2 { @is_favored(result, prize, marked) } by {
+    no_goat_is_passed_over(self, result, prize, marked)
+  }
 
   candidates = if dice.taste < taste_hits {
     @taste.favorites(prize, marked)
@@ -101,11 +145,24 @@ pub fn Habit.open_doors(self, prize: Door, marked: Door, dice: Dice) -> Opening 
 }
 
 pub fn Habit.offers_switch(self, prize: Door, marked: Door, dice: Dice) -> Bool {
+  claim result == match self {
+    :tempter => dice.offer < if prize == marked { 4 } else { 1 }
+    :angel => dice.offer < if prize == marked { 1 } else { 4 }
+    else => true
+  }
+
   dice.offer < offer_hits(@offer, prize == marked)
 }
 
 // How many of the 300 rolls make this host do what was seen, if the prize is behind this door.
 pub fn Habit.ways(self, scene: Scene, prize: Door) -> Int {
+  claim never panics
+  claim 0 <= result <= 300
+
+  // Only an open door, or no offer from a host who always makes one, rules a case out.
+  claim (result > 0)
+    == (not scene.opened.has(prize) and (scene.offers_switch or self is :tempter | :angel))
+
   if scene.opened.has(prize) { return 0 }
 
   favorites = @taste.favorites(prize, scene.marked)

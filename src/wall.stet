@@ -13,7 +13,11 @@ pub type Payment = Int where 15 <= it <= 40
 // The three doors that a host opens.
 pub data Opening { left: Door, middle: Door, right: Door } where left < middle < right
 
-pub fn Opening.has(self, door: Door) -> Bool { door == @left or door == @middle or door == @right }
+pub fn Opening.has(self, door: Door) -> Bool {
+  claim result == [@left, @middle, @right].has(door)
+
+  door == @left or door == @middle or door == @right
+}
 
 // What the player knows of a round when it's time to choose.
 pub data Scene { marked: Door, opened: Opening, offers_switch: Bool, payment: Payment }
@@ -22,6 +26,11 @@ pub data Scene { marked: Door, opened: Opening, offers_switch: Bool, payment: Pa
 pub type Choice = stay | switch(Door) | take_payment
 
 pub fn Scene.allows(self, choice: Choice) -> Bool {
+  // Only a switch is ever refused: if none is offered, or it's to your own door or an open one.
+  claim result
+    != (choice is :switch(door)
+      and (not @offers_switch or [@marked, @opened.left, @opened.middle, @opened.right].has(door)))
+
   match choice {
     :stay | :take_payment => true
     :switch(door) => @offers_switch and door != @marked and not @opened.has(door)
