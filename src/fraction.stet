@@ -5,7 +5,9 @@ pub type Fraction { pub readonly numerator: Int, pub readonly denominator: Int }
 
 pub fn Fraction.new(numerator: Int, denominator: Int) -> Fraction {
   require numerator >= 0, denominator >= 1
+  claim never panics
   claim result.equals(numerator, denominator)
+  claim result.numerator <= numerator and result.denominator <= denominator
 
   common = numerator.gcd(denominator)
   Fraction { numerator: numerator / common, denominator: denominator / common }

@@ -4,46 +4,132 @@
 // number of rolls. So a chance is a count of the rolls that fit, over the count for all the cases.
 import ./fraction { Fraction }
 import ./habit { Habit }
+import ./show { round_count }
 import ./wall { Door, Round, Scene, doors }
+
+const most_ways = 300.pow(round_count)
+
+// Only a round with no offer rules any habits out, and it leaves the two that may make none.
+pub spec fn fits(host: Habit, past: [Round]) -> Bool {
+  host is :tempter | :angel or every round in past { round.scene.offers_switch }
+}
+
+// Bayes' rule in exact arithmetic, for the claims. A case is a habit and a door, and its weight is
+// the product of its ways in each round.
+pub spec fn evidence(host: Habit, past: [Round]) -> Int {
+  claim 0 <= result <= 300.power(past.size)
+  claim (result > 0) == fits(host, past)
+
+  last = past.last() else return 1
+  evidence(host, past[..past.size - 1]) * host.ways(last.scene, last.prize)
+}
+
+pub spec fn door_weight(prize: Door, past: [Round], scene: Scene) -> Int {
+  Habit.all.sum(host => evidence(host, past) * host.ways(scene, prize))
+}
+
+pub spec fn habit_weight(host: Habit, past: [Round], scene: Scene) -> Int {
+  doors.sum(prize => evidence(host, past) * host.ways(scene, prize))
+}
+
+pub spec fn total_weight(past: [Round], scene: Scene) -> Int {
+  doors.sum(prize => door_weight(prize, past, scene))
+}
+
+// The doors' chances add up to 1 by the definition of the total, and so do the habits'.
+pub proof fn habits_add_up(past: [Round], scene: Scene) {
+  claim Habit.all.sum(host => habit_weight(host, past, scene)) == total_weight(past, scene)
+}
 
 // The ways that this host could have done all that they did in these rounds. Six rounds have 300^6
 // rolls, which leaves room in an Int to add up the cases and multiply by the prize.
 fn ways_so_far(host: Habit, past: [Round]) -> Int {
+  require past.size <= round_count
+  claim never panics
+  claim result == evidence(host, past)
+
   var ways = 1
-  for round in past { ways *= host.ways(round.scene, round.prize) }
+  for at, round in past {
+    invariant ways == evidence(host, past[..at])
+
+    ways *= host.ways(round.scene, round.prize)
+  }
+
   ways
 }
 
 // The ways that this host could have done all that's been seen, with the prize behind this door.
 fn ways_with(host: Habit, prize: Door, past: [Round], scene: Scene) -> Int {
+  require past.size < round_count
+  claim never panics
+  claim result == evidence(host, past) * host.ways(scene, prize)
+  claim 0 <= result <= most_ways
+
   ways_so_far(host, past) * host.ways(scene, prize)
 }
 
+fn ways_for_door(prize: Door, past: [Round], scene: Scene) -> Int {
+  require past.size < round_count
+  claim never panics
+  claim result == door_weight(prize, past, scene)
+  claim 0 <= result <= 7 * most_ways
+  claim (result == 0) == scene.opened.has(prize)
+
+  prove ways_with(:tempter, prize, past, scene) > 0 or scene.opened.has(prize)
+  Habit.all.sum(host => ways_with(host, prize, past, scene))
+}
+
 fn all_ways(past: [Round], scene: Scene) -> Int {
-  doors.sum(prize => Habit.all.sum(host => ways_with(host, prize, past, scene)))
+  require past.size < round_count
+  claim never panics
+  claim result == total_weight(past, scene) and result > 0
+
+  prove ways_for_door(scene.marked, past, scene) > 0
+  doors.sum(prize => ways_for_door(prize, past, scene))
 }
 
 // The chance that the prize is behind this door, when it's time to choose.
 pub fn of_door(prize: Door, past: [Round], scene: Scene) -> Fraction {
-  // A door that's been opened has no chance.
-  claim if scene.opened.has(prize) { result.numerator == 0 }
+  require past.size < round_count
+  claim never panics
+  claim result.equals(door_weight(prize, past, scene), total_weight(past, scene))
 
-  Fraction(Habit.all.sum(host => ways_with(host, prize, past, scene)), all_ways(past, scene))
+  // A door that's been opened has no chance, and every other door has some.
+  claim (result.numerator == 0) == scene.opened.has(prize)
+
+  Fraction(ways_for_door(prize, past, scene), all_ways(past, scene))
 }
 
 // The chance that the host has this habit, when it's time to choose.
 pub fn of_habit_when_choosing(host: Habit, past: [Round], scene: Scene) -> Fraction {
+  require past.size < round_count
+  claim never panics
+  claim result.equals(habit_weight(host, past, scene), total_weight(past, scene))
+  claim (result.numerator > 0)
+    == (fits(host, past) and (scene.offers_switch or host is :tempter | :angel))
+
   Fraction(doors.sum(prize => ways_with(host, prize, past, scene)), all_ways(past, scene))
 }
 
 // The chance that the host has this habit, once these rounds' prizes have been shown.
 pub fn of_habit(host: Habit, past: [Round]) -> Fraction {
+  require past.size <= round_count
+  claim never panics
+  claim result.equals(evidence(host, past), Habit.all.sum(other => evidence(other, past)))
+  claim (result.numerator > 0) == fits(host, past)
+
   Fraction(ways_so_far(host, past), Habit.all.sum(other => ways_so_far(other, past)))
 }
 
 // The chance that the prize is behind this door, if the host has this habit. It's none if such a
 // host would never have done this.
 pub fn of_door_given(host: Habit, prize: Door, scene: Scene) -> Fraction? {
+  claim never panics
+  claim (result is none) == (not scene.offers_switch and host is not :tempter | :angel)
+  claim if result is some(chance) {
+    chance.equals(host.ways(scene, prize), doors.sum(door => host.ways(scene, door)))
+  }
+
   total = doors.sum(door => host.ways(scene, door))
   if total == 0 { none } else { Fraction(host.ways(scene, prize), total) }
 }
