@@ -36,12 +36,19 @@ pub fn Fraction.is_at_least(self, other: Fraction) -> Bool {
 }
 
 // The nearest whole number to this fraction of `scale`.
-pub fn Fraction.share_of(self, scale: Int) -> Int {
+pub fn Fraction.share_of(self, scale: Size) -> Int {
+  claim 2 * scale * @numerator < (2 * result + 1) * @denominator
+  claim 2 * scale * @numerator >= (2 * result - 1) * @denominator
+
   scale.mul_div(@numerator, @denominator, :half_up) else panic("the game's amounts are small")
 }
 
 // A chance as a whole percentage. Only what's impossible is 0%, and only what's certain is 100%.
 pub fn Fraction.percent(self) -> Text {
+  require @numerator <= @denominator
+  claim (result == "0%") == (@numerator == 0)
+  claim (result == "100%") == (@numerator == @denominator)
+
   rounded = @share_of(100)
   if rounded == 0 and @numerator > 0 { return "<1%" }
   if rounded == 100 and @numerator < @denominator { return ">99%" }

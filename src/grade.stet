@@ -1,6 +1,7 @@
 // What each choice was worth, and how good the one that was made was.
 import ./fraction { Fraction }
 import ./odds
+import ./show { round_count }
 import ./wall { Choice, Round, Scene, prize_coins }
 
 // Nobody does these sums in their head, so a choice within this many coins of the best is close.
@@ -8,10 +9,35 @@ pub const close_margin = 5
 
 pub type Grade = sound | close | costly
 
+// What a choice wins, added up over all the cases that fit what was seen.
+spec fn takings(choice: Choice, past: [Round], scene: Scene) -> Int {
+  match choice {
+    :stay => 100 * odds.door_weight(scene.marked, past, scene)
+    :switch(door) => 100 * odds.door_weight(door, past, scene)
+    :take_payment => scene.payment * odds.total_weight(past, scene)
+  }
+}
+
+// No choice is worth more than the prize, and its worth is small enough to compare and round.
+pub spec fn is_in_range(amount: Fraction) -> Bool {
+  amount.numerator <= 100 * amount.denominator and amount.denominator <= 42 * odds.most_ways
+}
+
 // The coins that a choice would win on average.
 pub fn worth(choice: Choice, past: [Round], scene: Scene) -> Fraction {
+  require past.size < round_count
+  claim never panics
+  claim result.equals(takings(choice, past, scene), odds.total_weight(past, scene))
+  claim is_in_range(result)
+
   door = scene.door_for(choice) else return Fraction(scene.payment, 1)
   odds.of_door(door, past, scene).times(prize_coins)
+}
+
+// Whether `other` is worth at most this many coins more than `chosen`.
+pub spec fn is_within(coins: Int, chosen: Fraction, other: Fraction) -> Bool {
+  other.numerator * chosen.denominator
+    <= (chosen.numerator + coins * chosen.denominator) * other.denominator
 }
 
 pub fn grade_of(chosen: Fraction, on_offer: [Fraction]) -> Grade {
@@ -20,18 +46,30 @@ pub fn grade_of(chosen: Fraction, on_offer: [Fraction]) -> Grade {
     other.numerator * chosen.denominator <= chosen.numerator * other.denominator
   }
 
+  // It's costly exactly when something was worth over 5 coins more.
+  claim (result is not :costly) == every other in on_offer { is_within(5, chosen, other) }
+
   if on_offer.all(other => chosen.is_at_least(other)) { return :sound }
   if on_offer.all(other => chosen.plus(close_margin).is_at_least(other)) { :close } else { :costly }
 }
 
 // Grades the choice in one round of a show.
 pub fn judge(rounds: [Round], at: Size) -> Grade {
-  require at < rounds.size
+  require at < rounds.size, at < round_count
+  claim never panics
 
   // Nobody is marked down for the best choice that was on offer, or praised for a worse one.
   claim (result is :sound) == rounds[at].scene.choices().all(other => {
     worth(rounds[at].choice, rounds[..at], rounds[at].scene)
       .is_at_least(worth(other, rounds[..at], rounds[at].scene))
+  })
+
+  claim (result is not :costly) == rounds[at].scene.choices().all(other => {
+    is_within(
+      5,
+      worth(rounds[at].choice, rounds[..at], rounds[at].scene),
+      worth(other, rounds[..at], rounds[at].scene),
+    )
   })
 
   (past, scene) = (rounds[..at], rounds[at].scene)
@@ -41,7 +79,7 @@ pub fn judge(rounds: [Round], at: Size) -> Grade {
 
 // A grade doesn't depend on where the prize turned out to be, or on anything that happened later.
 pub proof fn luck_is_ignored(lucky: [Round], unlucky: [Round], at: Size) {
-  require at < lucky.size and at < unlucky.size
+  require at < lucky.size and at < unlucky.size and at < round_count
   require lucky[..at] == unlucky[..at]
   require lucky[at].scene == unlucky[at].scene and lucky[at].choice == unlucky[at].choice
   claim judge(lucky, at) == judge(unlucky, at)

@@ -7,7 +7,7 @@ import ./habit { Habit }
 import ./show { round_count }
 import ./wall { Door, Round, Scene, doors }
 
-const most_ways = 300.pow(round_count)
+pub const most_ways = 300.pow(round_count)
 
 // Only a round with no offer rules any habits out, and it leaves the two that may make none.
 pub spec fn fits(host: Habit, past: [Round]) -> Bool {
@@ -82,7 +82,8 @@ fn ways_for_door(prize: Door, past: [Round], scene: Scene) -> Int {
 fn all_ways(past: [Round], scene: Scene) -> Int {
   require past.size < round_count
   claim never panics
-  claim result == total_weight(past, scene) and result > 0
+  claim result == total_weight(past, scene) and 0 < result <= 42 * most_ways
+  claim every prize in doors { door_weight(prize, past, scene) <= result }
 
   prove ways_for_door(scene.marked, past, scene) > 0
   doors.sum(prize => ways_for_door(prize, past, scene))
@@ -96,6 +97,7 @@ pub fn of_door(prize: Door, past: [Round], scene: Scene) -> Fraction {
 
   // A door that's been opened has no chance, and every other door has some.
   claim (result.numerator == 0) == scene.opened.has(prize)
+  claim result.numerator <= result.denominator <= 42 * most_ways
 
   Fraction(ways_for_door(prize, past, scene), all_ways(past, scene))
 }
