@@ -1,4 +1,5 @@
 // Exact fractions that aren't negative, in lowest terms.
+part proofs/fraction
 
 pub type Fraction { pub readonly numerator: Int, pub readonly denominator: Int }
   where numerator >= 0, denominator >= 1
@@ -35,10 +36,14 @@ pub fn Fraction.is_at_least(self, other: Fraction) -> Bool {
   i128(@numerator) * other.denominator >= i128(other.numerator) * @denominator
 }
 
+// Whether `whole` is nearest to this fraction of `scale`. A half goes up.
+pub spec fn Fraction.rounds_to(self, whole: Int, scale: Int) -> Bool {
+  (2 * whole - 1) * @denominator <= 2 * scale * @numerator < (2 * whole + 1) * @denominator
+}
+
 // The nearest whole number to this fraction of `scale`.
 pub fn Fraction.share_of(self, scale: Size) -> Int {
-  claim 2 * scale * @numerator < (2 * result + 1) * @denominator
-  claim 2 * scale * @numerator >= (2 * result - 1) * @denominator
+  claim @rounds_to(result, scale)
 
   scale.mul_div(@numerator, @denominator, :half_up) else panic("the game's amounts are small")
 }

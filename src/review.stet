@@ -3,13 +3,17 @@ import ./fraction { Fraction }
 import ./grade { Grade }
 import ./habit { Habit }
 import ./odds
-import ./show { Record }
-import ./wall { Choice, Round }
+import ./show { Record, round_count }
+import ./wall { Choice, Round, Scene }
 
 // An amount as it's shown and added up. A choice is graded by the exact fractions instead.
 pub type Coins = Decimal(2)
 
-pub fn to_coins(worth: Fraction) -> Coins { Coins.units(worth.share_of(100)) }
+pub fn to_coins(worth: Fraction) -> Coins {
+  claim worth.rounds_to(result.units, 100)
+
+  Coins.units(worth.share_of(100))
+}
 
 // A choice that was on offer. The payment has no `chance`, since it isn't a gamble.
 pub data Alternative { choice: Choice, chance: Fraction?, worth: Fraction, is_best: Bool }
@@ -28,31 +32,95 @@ pub data RoundReview {
 
 pub fn RoundReview.luck(self) -> Coins { Coins.units(100 * @round.winnings()) - @chosen_worth }
 
+// Whether these are the choices that were on offer, each with its own chance and worth, and marked
+// as best exactly when none of them is worth more.
+spec fn lists_choices(listed: [Alternative], past: [Round], scene: Scene) -> Bool {
+  past.size < round_count and listed.size == scene.choices().size and every at, each in listed {
+    each.choice == scene.choices()[at]
+      and each.worth == grade.worth(each.choice, past, scene)
+      and each.chance == scene.door_for(each.choice).map(door => odds.of_door(door, past, scene))
+      and each.is_best == every other in listed { each.worth.is_at_least(other.worth) }
+  }
+}
+
+// Whether this is the review of that round, as it was played.
+pub spec fn RoundReview.is_of(self, rounds: [Round], at: Int) -> Bool {
+  if not (0 <= at < rounds.size and at < round_count) { return false }
+  (past, scene) = (rounds[..at], rounds[at].scene)
+  @round == rounds[at]
+    and @grade == grade.judge(rounds, at)
+    and lists_choices(@alternatives, past, scene)
+    and @chosen_worth == to_coins(grade.worth(@round.choice, past, scene))
+    and (any each in @alternatives { each.is_best and @best_worth == to_coins(each.worth) })
+    and @beliefs.size == Habit.all.size
+    and every place, belief in @beliefs {
+      belief.habit == Habit.all[place]
+        and belief.when_choosing == odds.of_habit_when_choosing(belief.habit, past, scene)
+        and belief.afterward == odds.of_habit(belief.habit, rounds[..at + 1])
+    }
+}
+
 fn review_round(rounds: [Round], at: Size) -> RoundReview {
-  require at < rounds.size
+  require at < rounds.size, at < round_count
+  claim never panics
   claim result.grade == grade.judge(rounds, at)
+  claim result.is_of(rounds, at)
+
+  // Rounding never makes a choice look better than the best, or a sound one look worse.
+  claim result.chosen_worth <= result.best_worth
+  claim if result.grade is :sound { result.chosen_worth == result.best_worth }
 
   (past, round) = (rounds[..at], rounds[at])
   scene = round.scene
   alternatives = list_alternatives(past, scene)
+  proof one_is_best(alternatives, past, scene)
   best = alternatives.first_where(each => each.is_best) else panic("one choice is worth the most")
+  chosen = grade.worth(round.choice, past, scene)
+  (chosen_worth, best_worth) = (to_coins(chosen), to_coins(best.worth))
+  prove scene.choices().has(round.choice)
+  prove any each in alternatives { each.choice == round.choice }
+  prove best.worth.is_at_least(chosen)
+  proof fraction.rounding_keeps_order(chosen, chosen_worth.units, best.worth, best_worth.units, 100)
+  proof fraction.rounding_keeps_order(best.worth, best_worth.units, chosen, chosen_worth.units, 100)
   RoundReview {
     round,
     grade: grade.judge(rounds, at),
     alternatives,
-    chosen_worth: to_coins(grade.worth(round.choice, past, scene)),
-    best_worth: to_coins(best.worth),
-    beliefs: Habit.all.map(host => Belief {
-      habit: host,
-      when_choosing: odds.of_habit_when_choosing(host, past, scene),
-      afterward: odds.of_habit(host, rounds[..at + 1]),
-    }),
+    chosen_worth,
+    best_worth,
+    beliefs: Habit.all.map(host => belief_in(host, rounds, at)),
   }
 }
 
-fn list_alternatives(past: [Round], scene: wall.Scene) -> List<Alternative> {
+fn belief_in(host: Habit, rounds: [Round], at: Size) -> Belief {
+  require at < rounds.size, at < round_count
+  claim never panics
+
+  Belief {
+    habit: host,
+    when_choosing: odds.of_habit_when_choosing(host, rounds[..at], rounds[at].scene),
+    afterward: odds.of_habit(host, rounds[..at + 1]),
+  }
+}
+
+proof fn one_is_best(listed: [Alternative], past: [Round], scene: Scene) {
+  require lists_choices(listed, past, scene)
+  claim any each in listed { each.is_best }
+
+  prove scene.choices().has(:stay)
+
+  worths = listed.map(each => each.worth)
+  prove listed[fraction.greatest_at(worths)].is_best
+}
+
+fn list_alternatives(past: [Round], scene: Scene) -> List<Alternative> {
+  require past.size < round_count
+  claim never panics
+  claim lists_choices(result, past, scene)
+
   choices = scene.choices()
   worths = choices.map(choice => grade.worth(choice, past, scene))
+  prove every each in worths { grade.is_in_range(each) }
   List.filled_by(choices.size, at => Alternative {
     choice: choices[at],
     chance: scene.door_for(choices[at]).map(door => odds.of_door(door, past, scene)),
@@ -63,7 +131,21 @@ fn list_alternatives(past: [Round], scene: wall.Scene) -> List<Alternative> {
 
 pub data Review { rounds: List<RoundReview>, habit: Habit, guess: Habit, likeliest: List<Habit> }
 
+pub spec fn Review.is_of(self, played: [Round]) -> Bool {
+  @rounds.size == played.size and every at, each in @rounds { each.is_of(played, at) }
+}
+
 pub fn Review.new(record: Record) -> Review {
+  require record.rounds.size <= round_count
+  claim never panics
+  claim result.is_of(record.rounds)
+  claim result.habit == record.habit and result.guess == record.guess
+
+  // A guess is sound exactly when no habit was likelier.
+  claim result.is_guess_sound() == Habit.all.all(other => {
+    odds.of_habit(record.guess, record.rounds).is_at_least(odds.of_habit(other, record.rounds))
+  })
+
   chances = Habit.all.map(host => odds.of_habit(host, record.rounds))
   Review {
     rounds: List.filled_by(record.rounds.size, at => review_round(record.rounds, at)),
@@ -87,6 +169,22 @@ pub fn Review.luck(self) -> Coins { @rounds.sum(each => each.luck()) }
 
 // The grade for a whole show's decisions.
 pub fn Review.letter(self) -> Str {
+  spec is_perfect = every each in @rounds { each.grade is :sound }
+  spec lost = @rounds.sum(each => each.best_worth.units - each.chosen_worth.units)
+  claim (result == "A+") == is_perfect
+  claim if not is_perfect and lost >= 0 {
+    result
+      == if lost <= 10_00 {
+        "A"
+      } else if lost <= 30_00 {
+        "B"
+      } else if lost <= 60_00 {
+        "C"
+      } else {
+        "D"
+      }
+  }
+
   if @sound_count() == @rounds.size { "A+" } else { letter_for(@given_up().units) }
 }
 
