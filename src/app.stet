@@ -33,7 +33,28 @@ pub type App {
   // How much of each door that has just been opened is still covered.
   pub readonly shutter_rows: ShutterRows = 0,
   pub readonly page: Page = 0,
-  pub shows_help: Bool = true,
+  pub readonly shows_help: Bool = true,
+}
+  // The stage is always this show's, and so is the review.
+  claim match @stage {
+    :marking => @show.scene is none and @show.has_rounds_left()
+    :choosing(scene) => @show.scene == scene
+    :revealing(round) => @show.scene is none and @show.rounds.last() == round
+    :guessing => not @show.has_rounds_left()
+    :reviewing(review) =>
+      review.is_of(@show.rounds) and @show.has_habit(review.habit) and @show.guess == review.guess
+  }
+  // The review, which names the habit, comes only after the guess.
+  claim (@stage is :reviewing(_)) == (@show.guess is not none)
+  claim every method { (old self).may_become(self) }
+
+// The show and its host stay until the review, and then only a fresh show can take their place.
+pub spec fn App.may_become(self, later: App) -> Bool {
+  if later.hosts_met == @hosts_met {
+    later.first_host == @first_host and later.show.continues(@show)
+  } else {
+    @stage is :reviewing(_) and later.stage is :marking and later.show.rounds.is_empty()
+  }
 }
 
 pub fn App.new(seed: i128) -> App {
@@ -45,8 +66,13 @@ pub fn App.new(seed: i128) -> App {
 
 pub fn App.host(self) -> Host { cast.host(@first_host, @hosts_met) }
 
+pub fn App.set_help(edit self, is_shown: Bool) { @shows_help = is_shown }
+
 // A door's number marks it, or once the host has acted, switches to it.
 pub fn App.pick_door(edit self, door: Door) {
+  claim never panics
+  claim if old @stage is :marking { @stage is :choosing(scene) and scene.marked == door }
+
   if @stage is :marking {
     @show.mark(door)
     @stage = :choosing(@show.scene else panic("a door was just marked"))
@@ -57,6 +83,15 @@ pub fn App.pick_door(edit self, door: Door) {
 }
 
 pub fn App.choose(edit self, choice: Choice) {
+  claim never panics
+
+  // A choice that's on offer is always taken, and no other is.
+  claim if old @stage is :choosing(scene) and scene.allows(choice) {
+    @stage is :revealing(round) and round.scene == scene and round.choice == choice
+  } else {
+    @show == old @show
+  }
+
   if @stage is not :choosing(_) { return }
   if @show.choose(choice) {
     @stage = :revealing(@show.rounds.last() else panic("a round has just ended"))
@@ -77,7 +112,15 @@ pub fn App.go_on(edit self) {
 }
 
 pub fn App.guess(edit self, host: Habit) {
-  if @stage is :guessing { @stage = :reviewing(Review(@show.finish(host))) }
+  claim never panics
+  claim if old @stage is :guessing { @stage is :reviewing(review) and review.guess == host }
+
+  if @stage is not :guessing { return }
+  record = @show.finish(host)
+  review = Review(record)
+  prove identical(record.rounds, @show.rounds)
+  prove review.is_of(@show.rounds)
+  @stage = :reviewing(review)
 }
 
 // There's no page before the first or after the last, so asking for one does nothing.

@@ -38,20 +38,26 @@ spec fn lists_choices(listed: [Alternative], past: [Round], scene: Scene) -> Boo
   past.size < round_count and listed.size == scene.choices().size and every at, each in listed {
     each.choice == scene.choices()[at]
       and each.worth == grade.worth(each.choice, past, scene)
-      and each.chance == scene.door_for(each.choice).map(door => odds.of_door(door, past, scene))
+      and if scene.door_for(each.choice) is some(door) {
+        each.chance == odds.of_door(door, past, scene)
+      } else {
+        each.chance is none
+      }
       and each.is_best == every other in listed { each.worth.is_at_least(other.worth) }
   }
 }
 
 // Whether this is the review of that round, as it was played.
 pub spec fn RoundReview.is_of(self, rounds: [Round], at: Int) -> Bool {
+  opaque
   if not (0 <= at < rounds.size and at < round_count) { return false }
   (past, scene) = (rounds[..at], rounds[at].scene)
   @round == rounds[at]
     and @grade == grade.judge(rounds, at)
     and lists_choices(@alternatives, past, scene)
-    and @chosen_worth == to_coins(grade.worth(@round.choice, past, scene))
-    and (any each in @alternatives { each.is_best and @best_worth == to_coins(each.worth) })
+    and grade.worth(@round.choice, past, scene).rounds_to(@chosen_worth.units, 100)
+    and @alternatives.first_where(each => each.is_best) is some(best)
+    and best.worth.rounds_to(@best_worth.units, 100)
     and @beliefs.size == Habit.all.size
     and every place, belief in @beliefs {
       belief.habit == Habit.all[place]
@@ -132,6 +138,7 @@ fn list_alternatives(past: [Round], scene: Scene) -> List<Alternative> {
 pub data Review { rounds: List<RoundReview>, habit: Habit, guess: Habit, likeliest: List<Habit> }
 
 pub spec fn Review.is_of(self, played: [Round]) -> Bool {
+  opaque
   @rounds.size == played.size and every at, each in @rounds { each.is_of(played, at) }
 }
 

@@ -29,6 +29,25 @@ pub type Show {
   }
   // Nothing that the player does changes the habit or moves a prize.
   claim every method { @habit == old @habit and @deals == old @deals }
+  claim every method { @continues(old self) }
+
+// Whether this is the same show as `earlier`, with nothing that has happened taken back.
+pub spec fn Show.continues(self, earlier: Show) -> Bool {
+  @habit == earlier.habit
+    and @deals == earlier.deals
+    and earlier.rounds.is_prefix_of(@rounds)
+    and (earlier.guess is none or @guess == earlier.guess)
+    and if earlier.scene is some(scene) {
+      if @rounds.size == earlier.rounds.size {
+        @scene == scene
+      } else {
+        @rounds[earlier.rounds.size].scene == scene
+      }
+    }
+}
+
+// Only claims can ask this.
+pub spec fn Show.has_habit(self, host: Habit) -> Bool { @habit == host }
 
 spec fn follows(scene: Scene, host: Habit, deal: Deal) -> Bool {
   not scene.opened.has(deal.prize)
@@ -102,6 +121,7 @@ pub data Record { rounds: List<Round>, guess: Habit, habit: Habit }
 pub fn Show.finish(edit self, guess: Habit) -> Record {
   require not @has_rounds_left() and @guess is none
   claim result.habit == @habit and result.rounds == @rounds and result.guess == guess
+  claim @guess == guess and @rounds == old @rounds
 
   @guess = guess
   Record { rounds: @rounds, guess, habit: @habit }

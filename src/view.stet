@@ -13,6 +13,9 @@ const shutter_step = 60ms
 
 // This runs again after every key or timer, so it changes the state only inside a handler.
 pub fn show(edit app: App) {
+  // No key or timer swaps the show for another before its review.
+  claim (old app).may_become(app)
+
   if ui.is_pressed(:char('q')) { ui.quit() }
   ui.with_size((columns, rows) => {
     // A player who can't see the whole screen mustn't be graded on it, so the game waits.
@@ -48,9 +51,9 @@ fn is_digit_pressed(digit: Int) -> Bool { ui.is_pressed(:char(Char(u8('0' + digi
 fn is_go_on_pressed() -> Bool { ui.is_pressed(:char(' ')) or ui.is_pressed(:enter) }
 
 fn handle_keys(edit app: App) {
-  if ui.is_pressed(:char('?')) { app.shows_help = not app.shows_help }
+  if ui.is_pressed(:char('?')) { app.set_help(not app.shows_help) }
   if app.shows_help {
-    if is_go_on_pressed() or ui.is_pressed(:escape) { app.shows_help = false }
+    if is_go_on_pressed() or ui.is_pressed(:escape) { app.set_help(false) }
     return
   }
 
