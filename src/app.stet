@@ -1,4 +1,6 @@
 // Where the player is in the game, and what they can do there. It knows nothing about the screen.
+part proofs/app
+
 import random
 import ./cast { Host }
 import ./habit { Habit }
@@ -55,6 +57,19 @@ pub spec fn App.may_become(self, later: App) -> Bool {
   } else {
     @stage is :reviewing(_) and later.stage is :marking and later.show.rounds.is_empty()
   }
+}
+
+// Whether two games differ only in their secrets: the habit, the deals and the draws still to come.
+pub spec fn App.looks_like(self, other: App) -> Bool {
+  @first_host == other.first_host
+    and @hosts_met == other.hosts_met
+    and @show.rounds == other.show.rounds
+    and @show.scene == other.show.scene
+    and @stage == other.stage
+    and @refused == other.refused
+    and @shutter_rows == other.shutter_rows
+    and @page == other.page
+    and @shows_help == other.shows_help
 }
 
 pub fn App.new(seed: i128) -> App {

@@ -46,6 +46,12 @@ fn screen(app: App) -> Frame {
   frame
 }
 
+// No character or color on the screen depends on a secret.
+pub proof fn screen_keeps_secrets(one: App, other: App) {
+  require one.looks_like(other)
+  claim identical(screen(one), screen(other))
+}
+
 fn is_digit_pressed(digit: Int) -> Bool { ui.is_pressed(:char(Char(u8('0' + digit)))) }
 
 fn is_go_on_pressed() -> Bool { ui.is_pressed(:char(' ')) or ui.is_pressed(:enter) }
