@@ -133,7 +133,6 @@ pub fn App.guess(edit self, host: Habit) {
   if @stage is not :guessing { return }
   record = @show.finish(host)
   review = Review(record)
-  prove identical(record.rounds, @show.rounds)
   prove review.is_of(@show.rounds)
   @stage = :reviewing(review)
 }

@@ -75,6 +75,7 @@ fn ways_for_door(prize: Door, past: [Round], scene: Scene) -> Int {
   claim 0 <= result <= 7 * most_ways
   claim (result == 0) == scene.opened.has(prize)
 
+  // Tempter can do anything, so a door that's shut always has some ways.
   prove ways_with(:tempter, prize, past, scene) > 0 or scene.opened.has(prize)
   Habit.all.sum(host => ways_with(host, prize, past, scene))
 }

@@ -83,9 +83,6 @@ fn review_round(rounds: [Round], at: Size) -> RoundReview {
   best = alternatives.first_where(each => each.is_best) else panic("one choice is worth the most")
   chosen = grade.worth(round.choice, past, scene)
   (chosen_worth, best_worth) = (to_coins(chosen), to_coins(best.worth))
-  prove scene.choices().has(round.choice)
-  prove any each in alternatives { each.choice == round.choice }
-  prove best.worth.is_at_least(chosen)
   proof fraction.rounding_keeps_order(chosen, chosen_worth.units, best.worth, best_worth.units, 100)
   proof fraction.rounding_keeps_order(best.worth, best_worth.units, chosen, chosen_worth.units, 100)
   RoundReview {
@@ -112,8 +109,6 @@ fn belief_in(host: Habit, rounds: [Round], at: Size) -> Belief {
 proof fn one_is_best(listed: [Alternative], past: [Round], scene: Scene) {
   require lists_choices(listed, past, scene)
   claim any each in listed { each.is_best }
-
-  prove scene.choices().has(:stay)
 
   worths = listed.map(each => each.worth)
   prove listed[fraction.greatest_at(worths)].is_best

@@ -10,11 +10,6 @@ pub proof fn rounding_keeps_order(
 ) {
   require less.rounds_to(low, scale), more.rounds_to(high, scale)
   claim if more.is_at_least(less) { low <= high }
-
-  both = less.denominator * more.denominator
-  prove (2 * low - 1) * both <= 2 * scale * less.numerator * more.denominator
-  prove 2 * scale * more.numerator * less.denominator < (2 * high + 1) * both
-  prove if more.is_at_least(less) { (2 * low - 1) * both < (2 * high + 1) * both }
 }
 
 proof fn order_is_transitive(high: Fraction, middle: Fraction, low: Fraction) {
