@@ -32,7 +32,8 @@
 - A guess at the habit is sound if no habit was likelier. It wins no coins, and doesn't affect the
   letter.
 - Worths are shown rounded to hundredths of a coin, and totals and the letter use those amounts. A
-  single choice's grade uses the exact fractions.
+  single choice's grade uses the exact fractions. So a miss can round to nothing: it's then shown as
+  "under 0.01", and still costs the A+.
 - A percentage is 0% or 100% only if it's exactly that.
 - In a terminal smaller than 80 by 24, the game waits, and you can only quit.
 - Nothing is saved, and q quits at once.

@@ -19,28 +19,66 @@ odds as exact fractions.
 | Space or Enter | Goes on |
 | 1 to 7 | Names the habit, after the last round |
 | Left, Right, n | Turn the review's pages, or bring on the next host |
-| ?, q | Show the rules with all of their numbers, or quit |
+| ?, q | Show the rules and each habit's odds, or quit |
 
 ## What's proved
-- During a show, the habit never changes and no prize moves. Every round is hosted by that habit,
-  and ends with the prize where it was dealt.
-- The host never opens your door or the prize's.
-- A round pays 100 coins if your door hides the prize, nothing if it doesn't, or else the payment.
-- A choice is graded sound exactly when nothing on offer has a higher worth. Working out the worths
+**The show**
+- The habit never changes and no prize moves. Every round is hosted by that habit, and ends with the
+  prize where it was dealt. No key or timer takes back a round, or swaps the show for another before
+  its review.
+- The host never opens your door or the prize's. On two of their die's three sides, a host who
+  favors some goats never passes one over for a goat that they like less. Tempter and Angel offer a
+  switch on just the rolls that the list gives, and the others always do. That the dice are fair,
+  and that ties and other openings fall evenly, is only tested.
+- A choice that's on offer is always taken, and no other is. A round pays 100 coins if your door
+  hides the prize, nothing if it doesn't, or else the payment.
+
+**The odds and the review**
+- The odds of each door and each habit are exactly what Bayes' rule gives, from a count of the rolls
+  that would make each host do what you saw. That count is only tested, apart from when it's zero:
+  a door has no chance exactly when it's open, and a habit exactly when it always offers a switch
+  and a round had none.
+- A door is worth its chance times 100 coins, and the payment is worth itself. A choice is sound
+  exactly when nothing on offer is worth more, and costly exactly when something is worth over 5
+  coins more. Its grade doesn't depend on where that round's prize turned out to be, or on later
+  rounds.
+- The review comes only after your guess, and names the habit that the host really had. Its grades,
+  worths, odds and "best" marks are those of the rounds that you played. Amounts are rounded to the
+  nearest hundredth, and that never puts your choice above the best.
+- The letter follows from the grades and the worth given up, and a guess is sound exactly when no
+  habit was likelier.
+- Working out a show's review never overflows or panics. Drawing it is only tested.
+
+**The secrets**
+- Two games that differ only in the habit, the deals and the draws to come have the same screen, in
+  every character and color. After the same action they still do, unless the hosts have just
+  answered a mark differently, or shown different prizes after a choice or different habits after
+  the guess. This covers `screen` in src/view.stet and the actions listed in src/proofs/app.stet, so
+  list any new action there. The way from a key to its action, and from that screen to the terminal,
   is only tested.
-- A choice's grade doesn't depend on where that round's prize turned out to be, or on later rounds.
+
+Unless it says that nothing panics, a proof covers the calls that return. The proofs rely on the
+claims of Stet's own libraries.
 
 ## What's only tested
-- That each habit behaves as the list says. The odds' count of what a host might do is compared with
-  what the host really does, for every habit, mark, prize and roll of the dice.
-- That the odds are right. They're compared with a separate model that uses big integers, and with
-  how often doors really win over 1,500 shows. The code for them is given only what you saw.
-- That habits and prizes are drawn evenly, the line between close and costly, the review's totals
-  and letter, and all of the screens and keys, including that they give nothing away.
+- The count of rolls behind the odds. For every habit, mark and prize, it's compared with what the
+  host does on all 300 rolls, and with a separate model that uses big integers. The odds are also
+  compared with how often doors really win over 1,500 shows.
+- That each draw of a show is even, and says nothing about any other, and that neither the host's
+  name and looks nor the show before is a clue. These are statistical tests, which a slight bias
+  would pass.
+- That fractions are in lowest terms, and the review's luck and its totals.
+- That the screens tell the truth. On drawn shows, the doors and the notebook are compared with what
+  was dealt, and the review's grades, amounts and odds with the model. The review's bars and colors
+  aren't compared. The numbers in the help and the legend are compared with what hosts really do.
+- The keys. The same keys are also typed into shows that differ only in their secrets, and every
+  frame is compared, with its colors.
 
-Arithmetic is checked for overflow as the game runs.
+Other arithmetic is checked for overflow as the game runs.
 
 ## The code
 The rules are in src/wall.stet, habit.stet and show.stet, and only the last holds any secrets. The
 review is worked out in odds.stet, grade.stet and review.stet. app.stet tracks where the player is,
-view.stet reads the keys, and the files that end in _view.stet draw the screens.
+view.stet reads the keys, and the files that end in _view.stet draw the screens. Claims stand beside
+the code that they're about, and the longer proofs are in src/proofs/. src/model.tests is the model,
+which mustn't call the code that it checks.
