@@ -47,7 +47,8 @@ odds as exact fractions.
   nearest hundredth, and that never puts your choice above the best.
 - The letter follows from the grades and the worth given up, and a guess is sound exactly when no
   habit was likelier.
-- Working out a show's review never overflows or panics. Drawing it is only tested.
+- Working out a review's odds, worths and grades never overflows or panics. Adding up its totals and
+  drawing it are only tested.
 
 **The secrets**
 - Two games that differ only in the habit, the deals and the draws to come have the same screen, in
