@@ -152,6 +152,19 @@ test "a sound choice that lost is called sound" {
   expect text.contains("Your choice was sound, and won 0 coins.") and text.contains("just bad luck")
 }
 
+test "a costly choice isn't said to be just the 5 coins short that count as close" {
+  // The second round's payment is 35, and door 2 is worth 40.0012.
+  text = screen_after("34 1t 1s 1s 1s 1s 12", seed: 3)
+  expect text.contains("Your choice was costly")
+  expect text.contains("The best was worth just over 5.00 more.")
+}
+
+test "two misses that each round to nothing aren't said to come to under 0.01" {
+  // The last two choices give up 0.0138 coins between them.
+  expect screen_after("12 14 61 2t 52 13 1", seed: 70)
+    .contains("4 of 6 sound. You gave up under 0.02 coins of worth.")
+}
+
 test "a show opens on the same screen wherever the prize is, apart from who's hosting" (seed: Int) {
   (text, usual) = (screen_after("", seed), screen_after(""))
   expect text.lines()[..10] == usual.lines()[..10] and text.lines()[12..] == usual.lines()[12..]
