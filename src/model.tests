@@ -66,6 +66,12 @@ pub fn Ratio.is_over(self, other: Ratio, margin: Int = 0) -> Bool {
   @part.mul(other.whole).compare(raised.mul(@whole)) > 0
 }
 
+pub fn Ratio.plus(self, other: Ratio) -> Ratio {
+  Ratio { part: @part.mul(other.whole).add(other.part.mul(@whole)), whole: @whole.mul(other.whole) }
+}
+
+pub fn of_hundredths(amount: Int) -> Ratio { Ratio { part: nat(amount), whole: nat(100) } }
+
 pub fn Ratio.percent(self) -> Text {
   if @part.is_zero() { return "0%" }
   if @part == @whole { return "100%" }
@@ -162,6 +168,12 @@ pub fn best_worth(past: [Round], scene: Scene) -> Ratio {
   }
 
   best
+}
+
+pub fn given_up(choice: Choice, past: [Round], scene: Scene) -> Ratio {
+  (best, chosen) = (best_worth(past, scene), worth(choice, past, scene))
+  part = best.part.mul(chosen.whole).checked_sub(chosen.part.mul(best.whole))
+  Ratio { part: part else panic("nothing beats the best"), whole: best.whole.mul(chosen.whole) }
 }
 
 pub fn grade(choice: Choice, past: [Round], scene: Scene) -> Str {

@@ -201,3 +201,56 @@ test "a choice that gave up less than 0.01 is said to" {
   expect page_rows(review, 6)[3].ends_with("The best was worth under 0.01 more.")
   check_pages(record)
 }
+
+// The words of this row that stand between `before` and `after`.
+fn words_between(row: Str, before: Str, after: Str) -> Text {
+  (_, rest) = row.cut_text(before)
+  (rest else panic("{row} doesn't say {before}")).cut_text(after).0
+}
+
+// Reads "1.23", "under 1.23" or "just over 1.23" as a player would, and expects it to be true of
+// what this many misses gave up. Rounding may move each by up to 0.01. Returns the amount.
+fn check_amount(words: Str, exact: model.Ratio, misses: Int) -> Int {
+  digits = words.trim_prefix("under ").trim_prefix("just over ")
+  said = digits.replace(".", "").to_int() else panic("{words} isn't an amount")
+  low = if words.starts_with("just over") { said } else { max(said - misses, 0) }
+  high = if words.starts_with("under") { said } else { said + misses }
+  expect said > 0
+  expect exact.is_over(model.of_hundredths(low)) and model.of_hundredths(high).is_over(exact)
+  said
+}
+
+// Expects all that the review says was given up to be true, and to fit the grade that it gives.
+fn check_given_up(rounds: [Round]) {
+  review = Review(Record { rounds: copy rounds, guess: :fair, habit: :fair })
+  var total = model.of_hundredths(0), misses = 0
+  for at, round in rounds {
+    exact = model.given_up(round.choice, rounds[..at], round.scene)
+    if exact.part.is_zero() { continue }
+
+    rows = page_rows(review, at + 1)
+    words = words_between(rows[3], "The best was worth ", " more.")
+    said = check_amount(words, exact, 1)
+    is_within_five = said < 5_00 or (said == 5_00 and not words.starts_with("just over"))
+    expect rows[2].contains("close") == is_within_five
+
+    total = total.plus(exact)
+    misses += 1
+  }
+
+  if misses > 0 {
+    _ = check_amount(words_between(page_rows(review, 0)[2], "gave up ", " coins"), total, misses)
+  }
+}
+
+test "what was given up is told truly, in any show" (seed: Int) {
+  check_given_up(samples.random_rounds(seed))
+}
+
+test "what was given up is told truly, when choices are nearly sound" (seed: Int) {
+  check_given_up(samples.borderline_rounds(seed, 0.0))
+}
+
+test "what was given up is told truly, when choices are nearly close" (seed: Int) {
+  check_given_up(samples.borderline_rounds(seed, 5.0))
+}
