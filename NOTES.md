@@ -33,7 +33,8 @@
   letter.
 - Worths are shown rounded to hundredths of a coin, and totals and the letter use those amounts. A
   single choice's grade uses the exact fractions. So a miss can round to nothing: it's then shown as
-  "under 0.01", and still costs the A+.
+  "under 0.01" (two together as "under 0.02", and so on), and still costs the A+. A costly miss that
+  rounds to 5 coins is shown as "just over 5.00".
 - A percentage is 0% or 100% only if it's exactly that.
 - In a terminal smaller than 80 by 24, the game waits, and you can only quit.
 - Nothing is saved, and q quits at once.

@@ -27,9 +27,15 @@ fn signed(amount: Coins) -> Text {
   if amount > 0 { "+{amount}" } else { "{amount}" }
 }
 
-// What a choice that wasn't sound gave up. That's never nothing, though it can round to nothing.
-fn shortfall(amount: Coins) -> Text {
-  if amount == 0 { "under 0.01" } else { "{amount}" }
+// What choices with these grades gave up, if they weren't all sound. Rounding can hide up to 0.01
+// of each, so a miss can look like nothing, and a costly one can look close.
+fn shortfall(amount: Coins, grades: [Grade]) -> Text {
+  if amount == 0 {
+    return "under {Coins.units(grades.count(each => each is not :sound))}"
+  }
+
+  if amount.units == 100 * close_margin and grades.has(:costly) { return "just over {amount}" }
+  "{amount}"
 }
 
 pub fn draw(edit frame: Frame, review: Review, page: Page) {
@@ -58,6 +64,7 @@ const glossary: Text = """
   Worth is what a choice wins on average, given only what you had seen.
   Luck is what you won, less that worth. It never changes a grade.
   Sound: nothing was worth more. Close: within {close_margin} coins. Costly: further off.
+  Amounts are rounded here, but each choice is graded by its exact worth.
   """
 
 fn draw_summary(edit frame: Frame, review: Review) {
@@ -109,7 +116,8 @@ fn draw_amounts(edit frame: Frame, row: Int, amounts: [Text; 4], style: Style) {
 fn decisions_words(review: Review) -> Text {
   (sound, all) = (review.sound_count(), review.rounds.size)
   if sound == all { return "Every choice was sound." }
-  "{sound} of {all} sound. You gave up {shortfall(review.given_up())} coins of worth."
+  given_up = shortfall(review.given_up(), review.rounds.map(each => each.grade))
+  "{sound} of {all} sound. You gave up {given_up} coins of worth."
 }
 
 fn guess_words(review: Review) -> Text {
@@ -138,7 +146,7 @@ fn draw_round(edit frame: Frame, each: RoundReview) {
 
 fn verdict_words(each: RoundReview) -> Text {
   if each.grade is not :sound {
-    return "The best was worth {shortfall(each.best_worth - each.chosen_worth)} more."
+    return "The best was worth {shortfall(each.best_worth - each.chosen_worth, [each.grade])} more."
   }
 
   if each.round.winnings() > 0 { return "Nothing was worth more." }

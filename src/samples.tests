@@ -2,7 +2,7 @@
 import random
 import ./habit { Habit }
 import ./show { Show }
-import ./wall { Choice, Door, Opening, Payment, Round, Scene, doors }
+import ./wall { Choice, Door, Opening, Round, Scene, doors }
 
 pub fn scene(marked: Door, opened: [Door; 3], offers_switch: Bool = true) -> Scene {
   Scene {
@@ -57,45 +57,56 @@ pub fn random_rounds(seed: Int) -> List<Round> {
   game.rounds
 }
 
-// Each choice in this scene, with about how many coins it gives up. `weights` has each habit's.
-fn losses(seen: Scene, weights: [F64]) -> List<(Choice, F64)> {
-  by_door =
-    doors.map(door => Habit.all.sum(host => weights[Int(host)] * F64(host.ways(seen, door))))
+// About what each door is worth. `weights` says how well each habit fits the rounds before.
+fn door_worths(seen: Scene, weights: [F64]) -> List<F64> {
+  ways = doors.map(door => Habit.all.sum(host => weights[Int(host)] * F64(host.ways(seen, door))))
+  ways.map(each => 100.0 * each / ways.sum())
+}
+
+// Each choice in this scene, with the coins that it gives up.
+fn losses(seen: Scene, by_door: [F64]) -> List<(Choice, F64)> {
   worths = seen.choices().map(choice => {
     door = seen.door_for(choice) else return (choice, F64(seen.payment))
-    (choice, 100.0 * by_door[door - 1] / by_door.sum())
+    (choice, by_door[door - 1])
   })
 
   best = (worths.max_by(each => each.1) else panic("staying is always allowed")).1
   worths.map(((choice, worth)) => (choice, best - worth))
 }
 
-// The rounds that would give up less than 0.01 more than this many coins.
-fn borderline(coins: F64, weights: [F64], prize: Door, payment: Payment) -> List<Round> {
-  scenes = all_scenes().filter(seen => not seen.opened.has(prize))
-  scenes.map(seen => Scene { ..seen, payment }).flat_map(seen => {
-    losses(seen, weights)
-      .filter(((_, loss)) => coins + 1e-9 < loss < coins + 0.01)
-      .map(((choice, _)) => round(seen, prize, choice))
-  })
+// The rounds that would give up more than this many coins, by less than 0.01.
+fn borderline(coins: F64, weights: [F64], prize: Door) -> List<Round> {
+  var found = List<Round>()
+  for each in all_scenes().filter(each => not each.opened.has(prize)) {
+    by_door = door_worths(each, weights)
+    for payment in 15..=40 by 5 {
+      seen = Scene { ..each, payment }
+      for (choice, loss) in losses(seen, by_door) {
+        if coins + 1e-9 < loss < coins + 0.01 { found.push(round(seen, prize, choice)) }
+      }
+    }
+  }
+
+  found
 }
 
-// A show in which rounding matters, as it seldom does in a random one. At least two of its rounds
-// are borderline, and the others give up nothing.
-pub fn borderline_rounds(seed: Int, coins: F64) -> List<Round> {
+// A show in which rounding matters, as it seldom does in a random one. At least `count` of its
+// rounds are borderline, and the others give up nothing.
+pub fn borderline_rounds(seed: Int, coins: F64, count: Int) -> List<Round> {
   var rng = random.new(seed)
   loop {
     var rounds = List<Round>(), weights = List.filled(Habit.all.size, 1.0), found = 0
     for usual in random_rounds(rng.below(Int.max_value())) {
-      near = borderline(coins, weights, usual.prize, usual.scene.payment)
+      near = borderline(coins, weights, usual.prize)
       if not near.is_empty() { found += 1 }
 
-      best = losses(usual.scene, weights).min_by(each => each.1) else panic("there's a choice")
+      best = losses(usual.scene, door_worths(usual.scene, weights)).min_by(each => each.1)
+        else panic("staying is always allowed")
       played = rng.choice(near) else Round { ..usual, choice: best.0 }
       for at, host in Habit.all { weights[at] *= F64(host.ways(played.scene, played.prize)) }
       rounds.push(played)
     }
 
-    if found >= 2 { return rounds }
+    if found >= count { return rounds }
   }
 }
