@@ -102,3 +102,30 @@ test "the help and the legend list every habit whole" {
     for text in [help(), legend()] { expect text.contains("{host.title} {host.summary}") }
   }
 }
+
+// Where a goat comes in the order that these words describe. A lower one is opened sooner.
+fn rank(summary: Str, goat: Door, prize: Door, marked: Door) -> Int {
+  match summary {
+    "favors the leftmost goats" => goat
+    "favors the rightmost goats" => -goat
+    "favors goats nearest your door" => (goat - marked).abs()
+    "favors goats farthest from the prize" => -(goat - prize).abs()
+    else => if summary.starts_with("favors") { panic("say here what {summary} means") } else { 0 }
+  }
+}
+
+test "a host most often opens the goats that the list's words describe" {
+  (host, prize, marked) = (each(Habit.all), each(doors), each(doors))
+  goats = doors.filter(door => door != prize and door != marked)
+  scenes = samples.all_scenes().filter(scene => scene.marked == marked and scene.offers_switch)
+  legal = scenes.map(scene => scene.opened).filter(opening => not opening.has(prize))
+  shares = legal.map(opening => how_often(dice => host.open_doors(prize, marked, dice) == opening))
+  for at, opening in legal {
+    ranks = goats.map(goat => (rank(host.summary, goat, prize, marked), opening.has(goat)))
+    fits_words = ranks.filter(goat => goat.1).all(shown => {
+      ranks.filter(goat => not goat.1).all(hidden => shown.0 <= hidden.0)
+    })
+
+    expect shares.all(other => shares[at].is_at_least(other)) == fits_words
+  }
+}
