@@ -50,3 +50,24 @@ test "--seed chooses the game" with Env = FakeEnv { arguments: ["--seed", "1"] }
   _ = screen.push(drawn)
   expect screen.frame(0).text().contains("Door 4 it is.")
 }
+
+// All that's drawn in a sitting of six rounds.
+fn sitting() -> List<u8> {
+  start = Stdout.out.size
+  Stdin.after(1s, " " + "3s ".repeat(6))
+  Stdin.after(2s, "q")
+  expect main() == 0
+  copy Stdout.out[start..]
+}
+
+test "without --seed, each sitting is a new game" {
+  run_as_written()
+  first = sitting()
+  expect first.contains("name my little habit") and sitting() != first
+}
+
+test "with --seed, each sitting is the same" with Env = FakeEnv { arguments: ["--seed", "1"] } {
+  run_as_written()
+  first = sitting()
+  expect first.contains("name my little habit") and sitting() == first
+}
