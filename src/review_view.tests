@@ -1,3 +1,4 @@
+import big
 import ./habit { Habit }
 import ./model
 import ./samples
@@ -13,11 +14,13 @@ test "a shortfall that rounds to nothing isn't shown as nothing" {
   expect shortfall(0, [:close]) == "under 0.01" and shortfall(0.01, [:close]) == "0.01"
 }
 
-fn page_text(review: Review, page: Page) -> Text {
+fn page_frame(review: Review, page: Page) -> Frame {
   var frame = Frame.new((paint.columns, paint.rows))
   draw(edit frame, review, page)
-  frame.text()
+  frame
 }
+
+fn page_text(review: Review, page: Page) -> Text { page_frame(review, page).text() }
 
 test "every fraction is shown whole" (seed: Int) {
   review = Review(Record { rounds: samples.random_rounds(seed), guess: :fair, habit: :fair })
@@ -265,4 +268,62 @@ test "what was given up is told truly, when choices are nearly close" (seed: Int
   set_time_limit(120s)
 
   check_given_up(samples.borderline_rounds(seed, coins: 5.0, count: 1))
+}
+
+// The styles of the runs of text that contain this word, on one row of a page.
+fn styles_of(word: Str, row: [tui.Run]) -> List<Style> {
+  row.filter(run => run.text.contains(word)).map(run => run.style)
+}
+
+// How long each of a row's bars is.
+fn bar_sizes(row: [tui.Run]) -> List<Int> {
+  words = row.map(run => run.text).join("").words().list()
+  words.map(word => word.count("━")).filter(size => size > 0)
+}
+
+fn model_color(rating: Str) -> tui.Color {
+  if rating == "sound" { :green } else if rating == "close" { :yellow } else { :red }
+}
+
+fn model_style(host: Habit, chances: [model.Ratio]) -> Style {
+  chance = chances[Int(host)]
+  if not chances.any(other => other.is_over(chance)) { return paint.gold }
+  if chance.part.is_zero() { paint.faint } else { paint.plain }
+}
+
+test "the review's bars and colors agree with the model" (seed: Int) {
+  rounds = samples.random_rounds(seed)
+  review = Review(Record { rounds, guess: :fair, habit: :fair })
+  pages = List.filled_by(last_page + 1, page => page_frame(review, page).runs())
+  for at, round in rounds {
+    (rows, past, scene) = (pages[at + 1], rounds[..at], round.scene)
+    rating = model.grade(round.choice, past, scene)
+    for row in [rows[2], pages[0][10 + at]] {
+      expect styles_of(rating, row).map(style => style.color) == [model_color(rating)]
+    }
+
+    for place, choice in model.choices(scene) {
+      worth = model.worth(choice, past, scene)
+      share = model.Ratio { part: worth.part, whole: worth.whole.mul(big.Nat.from_u64(100)) }
+      expect bar_sizes(rows[6 + place]).sum() == share.rounded(14)
+      expect styles_of(model_name(choice), rows[6 + place])
+        == [if choice == round.choice { paint.yours } else { paint.plain }]
+    }
+
+    chances = Habit.all.map(host => model.of_habit_when_choosing(host, past, scene))
+    for place, host in Habit.all {
+      expect styles_of(host.title, rows[13 + place]) == [model_style(host, chances)]
+    }
+  }
+
+  by_round = List.filled_by(6, at => Habit.all.map(host => model.of_habit(host, rounds[..at + 1])))
+  for place, host in Habit.all {
+    row = pages[last_page][5 + place]
+    expect bar_sizes(row) == by_round.map(all => all[place].rounded(5)).filter(size => size > 0)
+    expect styles_of(host.title, pages[last_page][14 + place]) == [model_style(host, by_round[5])]
+
+    // Neighbors of one style share a run, so this has a style for each percentage in a run.
+    expect row.flat_map(run => List.filled(run.text.count("%"), run.style))
+      == by_round.map(all => model_style(host, all))
+  }
 }
