@@ -105,6 +105,14 @@ test "after six rounds, the player names the habit before it's revealed" {
   expect screen_after("{whole_show} n8s") == text
 }
 
+test "the same host stands by the doors all through a show" (seed: Int) {
+  var app = App.new(seed), session = ui.Session.new((80, 24))
+  hat_and_name = press(edit session, edit app, " ")[10]
+  for key in whole_show.chars {
+    expect press(edit session, edit app, "{key}")[10] == hat_and_name
+  }
+}
+
 test "the next host starts afresh" {
   text = screen_after("{whole_show}1n")
   expect text.contains("Round 1 of 6   Coins 0") and not text.contains("yes")
