@@ -54,9 +54,9 @@ odds as exact fractions.
 - Two games that differ only in the habit, the deals and the draws to come have the same screen, in
   every character and color. After the same action they still do, unless the hosts have just
   answered a mark differently, or shown different prizes after a choice or different habits after
-  the guess. This covers `screen` in src/view.stet and the actions listed in src/proofs/app.stet, so
-  list any new action there. The way from a key to its action, and from that screen to the terminal,
-  is only tested.
+  the guess. This covers `screen` in src/view.stet and every `Action`, and no key or timer changes
+  the game except by one of those. Which action a key asks for, and the way from that screen to the
+  terminal, are only tested.
 
 Unless it says that nothing panics, a proof covers the calls that return. The proofs rely on the
 claims of Stet's own libraries.

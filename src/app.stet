@@ -16,6 +16,17 @@ pub type Stage =
   | guessing
   | reviewing(Review)
 
+// All that a key or a timer can do to the game.
+pub type Action =
+  | set_help(Bool)
+  | pick_door(Door)
+  | choose(Choice)
+  | raise_shutters
+  | go_on
+  | guess(Habit)
+  | turn_to(Int)
+  | meet_next_host
+
 // The review's pages are its summary, one for each round, and one about the habit.
 pub const last_page = round_count + 1
 pub type Page = Int where 0 <= it <= last_page
@@ -81,10 +92,23 @@ pub fn App.new(seed: i128) -> App {
 
 pub fn App.host(self) -> Host { cast.host(@first_host, @hosts_met) }
 
-pub fn App.set_help(edit self, is_shown: Bool) { @shows_help = is_shown }
+pub fn App.act(edit self, action: Action) {
+  match action {
+    :set_help(is_shown) => @set_help(is_shown)
+    :pick_door(door) => @pick_door(door)
+    :choose(choice) => @choose(choice)
+    :raise_shutters => @raise_shutters()
+    :go_on => @go_on()
+    :guess(host) => @guess(host)
+    :turn_to(page) => @turn_to(page)
+    :meet_next_host => @meet_next_host()
+  }
+}
+
+fn App.set_help(edit self, is_shown: Bool) { @shows_help = is_shown }
 
 // A door's number marks it, or once the host has acted, switches to it.
-pub fn App.pick_door(edit self, door: Door) {
+fn App.pick_door(edit self, door: Door) {
   claim never panics
   claim if old @stage is :marking { @stage is :choosing(scene) and scene.marked == door }
 
@@ -97,7 +121,7 @@ pub fn App.pick_door(edit self, door: Door) {
   }
 }
 
-pub fn App.choose(edit self, choice: Choice) {
+fn App.choose(edit self, choice: Choice) {
   claim never panics
 
   // A choice that's on offer is always taken, and no other is.
@@ -117,16 +141,16 @@ pub fn App.choose(edit self, choice: Choice) {
   }
 }
 
-pub fn App.raise_shutters(edit self) {
+fn App.raise_shutters(edit self) {
   if @shutter_rows > 0 { @shutter_rows -= 1 }
 }
 
-pub fn App.go_on(edit self) {
+fn App.go_on(edit self) {
   if @stage is not :revealing(_) { return }
   @stage = if @show.has_rounds_left() { :marking } else { :guessing }
 }
 
-pub fn App.guess(edit self, host: Habit) {
+fn App.guess(edit self, host: Habit) {
   claim never panics
   claim if old @stage is :guessing { @stage is :reviewing(review) and review.guess == host }
 
@@ -138,11 +162,11 @@ pub fn App.guess(edit self, host: Habit) {
 }
 
 // There's no page before the first or after the last, so asking for one does nothing.
-pub fn App.turn_to(edit self, page: Int) {
+fn App.turn_to(edit self, page: Int) {
   if Page.of(page) is some(found) { @page = found }
 }
 
-pub fn App.meet_next_host(edit self) {
+fn App.meet_next_host(edit self) {
   if @stage is not :reviewing(_) { return }
   @show = Show.new(edit @rng)
   @hosts_met += 1

@@ -1,7 +1,7 @@
 // Which screen is shown, and what each key does.
 import extra/term_ui as ui
 import extra/tui { Frame }
-import ./app { App, last_page }
+import ./app { Action, App, Page, last_page }
 import ./habit { Habit }
 import ./help_view
 import ./paint
@@ -16,6 +16,9 @@ pub fn show(edit app: App) {
   // No key or timer swaps the show for another before its review.
   claim (old app).may_become(app)
 
+  // The game changes only by an Action, so the proof that actions keep secrets leaves nothing out.
+  claim identical(app, old app) or any action: Action { identical(app, (old app).after(action)) }
+
   if ui.is_pressed(:char('q')) { ui.quit() }
   ui.with_size((columns, rows) => {
     // A player who can't see the whole screen mustn't be graded on it, so the game waits.
@@ -25,8 +28,7 @@ pub fn show(edit app: App) {
       )
     }
 
-    handle_keys(edit app)
-    if app.shutter_rows > 0 and ui.every("shutters", shutter_step) { app.raise_shutters() }
+    if next_action(app) is some(action) { app.act(action) }
     ui.canvas((edit frame) => {
       frame.put_frame((columns - paint.columns) / 2, (rows - paint.rows) / 2, screen(app))
     })
@@ -56,38 +58,47 @@ fn is_digit_pressed(digit: Int) -> Bool { ui.is_pressed(:char(Char(u8('0' + digi
 
 fn is_go_on_pressed() -> Bool { ui.is_pressed(:char(' ')) or ui.is_pressed(:enter) }
 
-fn handle_keys(edit app: App) {
-  if ui.is_pressed(:char('?')) { app.set_help(not app.shows_help) }
-  if app.shows_help {
-    if is_go_on_pressed() or ui.is_pressed(:escape) { app.set_help(false) }
-    return
-  }
+// What the key or the timer that has just come in asks for.
+fn next_action(app: App) -> Action? {
+  if app.shutter_rows > 0 and ui.every("shutters", shutter_step) { return :raise_shutters }
+  if ui.is_pressed(:char('?')) { return :set_help(not app.shows_help) }
+  if app.shows_help { return help_action() }
 
   match app.stage {
-    :marking | :choosing(_) | :revealing(_) => handle_round_keys(edit app)
-    :guessing => for at, host in Habit.all {
-      if is_digit_pressed(at + 1) { app.guess(host) }
-    }
-    :reviewing(_) => handle_review_keys(edit app)
+    :marking | :choosing(_) | :revealing(_) => round_action()
+    :guessing => guess_action()
+    :reviewing(_) => review_action(app.page)
   }
 }
 
-fn handle_round_keys(edit app: App) {
+fn help_action() -> Action? {
+  if is_go_on_pressed() or ui.is_pressed(:escape) { :set_help(false) } else { none }
+}
+
+fn round_action() -> Action? {
   for door in doors {
-    if is_digit_pressed(door) { app.pick_door(door) }
+    if is_digit_pressed(door) { return :pick_door(door) }
   }
 
-  if ui.is_pressed(:char('s')) { app.choose(:stay) }
-  if ui.is_pressed(:char('t')) { app.choose(:take_payment) }
-  if is_go_on_pressed() { app.go_on() }
+  if ui.is_pressed(:char('s')) { return :choose(:stay) }
+  if ui.is_pressed(:char('t')) { return :choose(:take_payment) }
+  if is_go_on_pressed() { :go_on } else { none }
 }
 
-fn handle_review_keys(edit app: App) {
-  for round_page in 1..last_page {
-    if is_digit_pressed(round_page) { app.turn_to(round_page) }
+fn guess_action() -> Action? {
+  for at, host in Habit.all {
+    if is_digit_pressed(at + 1) { return :guess(host) }
   }
 
-  if ui.is_pressed(:left) { app.turn_to(app.page - 1) }
-  if ui.is_pressed(:right) or is_go_on_pressed() { app.turn_to(app.page + 1) }
-  if ui.is_pressed(:char('n')) { app.meet_next_host() }
+  none
+}
+
+fn review_action(page: Page) -> Action? {
+  for round_page in 1..last_page {
+    if is_digit_pressed(round_page) { return :turn_to(round_page) }
+  }
+
+  if ui.is_pressed(:left) { return :turn_to(page - 1) }
+  if ui.is_pressed(:right) or is_go_on_pressed() { return :turn_to(page + 1) }
+  if ui.is_pressed(:char('n')) { :meet_next_host } else { none }
 }

@@ -187,6 +187,15 @@ test "doors roll up a row at a time" {
   expect text.count("    V    ") == 3 and text.count("(Y)") == 0
 }
 
+test "a key isn't lost if it comes just as the doors move" {
+  var app = App.new(1), session = ui.Session.new((80, 24))
+  session.send_keys(" 3")
+  _ = render(edit session, edit app)
+  session.advance(60ms)
+  session.send_keys("t")
+  expect render(edit session, edit app).contains("Here are your 30 coins.")
+}
+
 test "when no switch is offered, the screen says so, and one can't be made" {
   seed = List.filled_by(100, n => n).first_where(n => screen_after("3", n).contains("No switching"))
     else panic("two habits in seven often offer none")

@@ -1,28 +1,11 @@
 // No action lets a secret into the state that the screens are drawn from, before its time.
 part of app
 
-// There's a case for each method that changes an App. Nothing here is called by the game.
-pub type Action =
-  | set_help(Bool)
-  | pick_door(Door)
-  | choose(Choice)
-  | raise_shutters
-  | go_on
-  | guess(Habit)
-  | turn_to(Int)
-  | meet_next_host
-
-fn act(edit app: App, action: Action) {
-  match action {
-    :set_help(is_shown) => app.set_help(is_shown)
-    :pick_door(door) => app.pick_door(door)
-    :choose(choice) => app.choose(choice)
-    :raise_shutters => app.raise_shutters()
-    :go_on => app.go_on()
-    :guess(host) => app.guess(host)
-    :turn_to(page) => app.turn_to(page)
-    :meet_next_host => app.meet_next_host()
-  }
+// This game after one action. Only claims call this.
+pub fn App.after(self, action: Action) -> App {
+  var next = copy self
+  next.act(action)
+  next
 }
 
 // Whether two games have just been told apart in one of the three ways that the rules intend: by
@@ -41,7 +24,7 @@ pub fn action_keeps_secrets(edit one: App, edit other: App, action: Action) -> P
   claim result
 
   spec before = one.stage
-  act(edit one, action)
-  act(edit other, action)
+  one.act(action)
+  other.act(action)
   proof_only(one.looks_like(other) or is_due(before, one.stage, other.stage))
 }
