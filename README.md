@@ -30,8 +30,9 @@ odds as exact fractions.
   favors some goats never passes one over for a goat that they like less. Tempter and Angel offer a
   switch on just the rolls that the list gives, and the others always do. That the dice are fair,
   and that ties and other openings fall evenly, is only tested.
-- A choice that's on offer is always taken, and no other is. A round pays 100 coins if your door
-  hides the prize, nothing if it doesn't, or else the payment.
+- A choice that's on offer is always taken, and no other is. No action marks, chooses or guesses
+  anything but what it was asked to. A round pays 100 coins if your door hides the prize, nothing if
+  it doesn't, or else the payment.
 
 **The odds and the review**
 - The odds of each door and each habit are exactly what Bayes' rule gives, from a count of the rolls

@@ -93,6 +93,25 @@ pub fn App.new(seed: i128) -> App {
 pub fn App.host(self) -> Host { cast.host(@first_host, @hosts_met) }
 
 pub fn App.act(edit self, action: Action) {
+  // Nobody is graded on a mark, a choice or a guess that they didn't make.
+  claim @show == old @show or match (old @stage, action, @stage) {
+    (:marking, :pick_door(door), :choosing(scene)) => scene.marked == door
+    (:choosing(_), :pick_door(door), :revealing(round)) => round.choice == :switch(door)
+    (:choosing(_), :choose(choice), :revealing(round)) => round.choice == choice
+    (:guessing, :guess(host), :reviewing(review)) => review.guess == host
+    (:reviewing(_), :meet_next_host, :marking) => true
+    else => false
+  }
+
+  // And nobody is refused a choice that's on offer.
+  claim if old @stage is :choosing(scene) {
+    (@stage is :revealing(_)) == match action {
+      :pick_door(door) => scene.allows(:switch(door))
+      :choose(choice) => scene.allows(choice)
+      else => false
+    }
+  }
+
   match action {
     :set_help(is_shown) => @set_help(is_shown)
     :pick_door(door) => @pick_door(door)
