@@ -4,12 +4,12 @@
 import random
 import extra/term_ui as ui
 import extra/tui { Run }
-import ./app { App }
+import ./app { Action, App }
 import ./habit { Habit }
 import ./samples
 import ./show { Show }
 import ./view
-import ./wall { Round, doors }
+import ./wall { Choice, Door, Round, Scene, doors }
 
 // A frame, the keys that it listens for, and how long it is until the next.
 data Sight { runs: List<List<Run>>, keys: List<tui.Event>, wait: Duration? }
@@ -84,4 +84,63 @@ test "a round looks the same until the choice, wherever the prize is" (seed: Int
     twin = rng.choice(twins) else panic("Tempter can do anything")
     check_alike(seed, real_show(seed), twin, keys)
   }
+}
+
+// What the player has done so far.
+fn moves(game: App) -> (List<(Door, Choice)>, Door?, Habit?) {
+  played = game.show.rounds.map(round => (round.scene.marked, round.choice))
+  (played, game.show.scene?.marked, game.show.guess)
+}
+
+// Tries each key that the screen listens for, including any that's added later. It has to make the
+// same move in both games, and if it makes none, they have to look the same.
+fn check_every_key(first: App, second: App) {
+  var idle = Game { app: first }
+  for event in idle.press("")[0].keys {
+    var one = Game { app: first }, other = Game { app: second }
+    one.session.send_event(event)
+    other.session.send_event(event)
+    is_alike = one.press("") == other.press("")
+    expect moves(one.app) == moves(other.app)
+    expect is_alike or moves(one.app) != moves(first)
+  }
+}
+
+// The game with this show, once these actions are over and the doors are still.
+fn game_after(seed: Int, take dealt: Show, actions: [Action]) -> App {
+  var game = app.with_show(seed, dealt)
+  game.act(:set_help(false))
+  for action in actions { game.act(action) }
+  while game.shutter_rows > 0 { game.act(:raise_shutters) }
+  game
+}
+
+// A show is a mark, a choice and going on, for each round.
+type Step = Int where 0 <= it <= 3 * show.round_count
+
+test "no key gives a secret away, at any step of a show" (seed: Int, step: Step) {
+  set_time_limit(120s)
+
+  var rng = random.new(seed)
+  rounds = samples.random_rounds(seed)
+  actions = rounds.flat_map(round => {
+    [Action.pick_door(round.scene.marked), :choose(round.choice), :go_on]
+  })
+
+  // The twin may have another habit, and another prize in any round that isn't over.
+  past = rounds[..(step + 1) / 3]
+  var pending: (Scene, Door)? = none
+  if step % 3 == 1 {
+    scene = rounds[past.size].scene
+    prize =
+      rng.choice(doors.filter(door => not scene.opened.has(door))) else panic("three are shut")
+    pending = (scene, prize)
+  }
+
+  twins = Habit.all.filter_map(host => show.lookalike(host, past, pending, seed))
+  twin = rng.choice(twins) else panic("Tempter can do anything")
+  check_every_key(
+    game_after(seed, real_show(seed), actions[..step]),
+    game_after(seed, twin, actions[..step]),
+  )
 }
