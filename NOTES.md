@@ -6,7 +6,12 @@
   take the payment. The other five always offer one.
 - The spec gives no numbers. There are six doors, the host opens three, and a host stays for six
   rounds. The prize is 100 coins, and the payment is 15 to 40.
-- Marking a door isn't graded. Only the choice to stay, switch or take the payment is.
+- Marking a door isn't graded. Only the choice to stay, switch or take the payment is. Should it be?
+  The best mark is worth about 1 coin more than the worst in a first round, and about 10 more once
+  the host is known to be Nervous. The review counts that neither as a decision nor as luck.
+- Should the guess have keys of its own? It's made with the digits that mark a door, on a screen
+  that still shows six shut doors. So a player who loses count of the rounds can guess by mistake.
+- Should capitals count as keys? With Caps Lock on, s, t, n and q do nothing.
 
 ## Rules that must always hold
 1. The prize never moves during a round, and I'm paid for what's really behind my door.

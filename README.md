@@ -44,10 +44,11 @@ odds as exact fractions.
   coins more. Its grade doesn't depend on where that round's prize turned out to be, or on later
   rounds.
 - The review comes only after your guess, and names the habit that the host really had. Its grades,
-  worths, odds and "best" marks are those of the rounds that you played. Amounts are rounded to the
-  nearest hundredth, and that never puts your choice above the best.
-- The letter follows from the grades and the worth given up, and a guess is sound exactly when no
-  habit was likelier.
+  worths, odds and "best" marks are those of the rounds that you played. Each worth is rounded to
+  the nearest hundredth, and that never puts your choice above the best. What you gave up and the
+  totals come from those rounded worths, so they can be off by up to 0.01 a round.
+- The letter follows from the grades and the rounded worth given up, and a guess is sound exactly
+  when no habit was likelier.
 - Working out a review's odds, worths and grades never overflows or panics. Adding up its totals and
   drawing it are only tested.
 
@@ -71,10 +72,12 @@ claims of Stet's own libraries.
   would pass.
 - That fractions are in lowest terms, and the review's luck and its totals.
 - That the screens tell the truth. On drawn shows, the doors and the notebook are compared with what
-  was dealt, and the review's grades, amounts and odds with the model. The review's bars and colors
-  aren't compared. The numbers in the help and the legend are compared with what hosts really do.
-- The keys. The same keys are also typed into shows that differ only in their secrets, and every
-  frame is compared, with its colors.
+  was dealt, and the review's grades, amounts, odds, bars and colors with the model. What it says
+  you gave up is also compared with the exact amounts, in shows where rounding matters. The words
+  and numbers in the help and the legend are compared with what hosts really do.
+- The keys. Every key that a round or the guess listens for is also typed into shows that differ
+  only in their secrets, and the frames are compared, with their colors.
+- That each sitting is a new game, unless you give a seed.
 
 Other arithmetic is checked for overflow as the game runs.
 
