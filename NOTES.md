@@ -1,17 +1,7 @@
 # Notes
 
 ## Open questions about the spec
-- The spec says that you may stay, switch or take a payment, and also that a host may offer a switch
-  "mostly when you're right". So two habits sometimes offer no switch, and then you can only stay or
-  take the payment. The other five always offer one.
-- The spec gives no numbers. There are six doors, the host opens three, and a host stays for six
-  rounds. The prize is 100 coins, and the payment is 15 to 40.
-- Marking a door isn't graded. Only the choice to stay, switch or take the payment is. Should it be?
-  The best mark is worth about 1 coin more than the worst in a first round, and about 10 more once
-  the host is known to be Nervous. The review counts that neither as a decision nor as luck.
-- Should the guess have keys of its own? It's made with the digits that mark a door, on a screen
-  that still shows six shut doors. So a player who loses count of the rounds can guess by mistake.
-- Should capitals count as keys? With Caps Lock on, s, t, n and q do nothing.
+None.
 
 ## Rules that must always hold
 1. The prize never moves during a round, and I'm paid for what's really behind my door.
@@ -20,8 +10,16 @@
 4. The odds are exact, and use only what I had seen when I chose.
 5. A choice is sound if nothing on offer was worth more, whether it won or lost.
 6. Nothing on the screen gives away the prize or the habit before its time.
+7. No key that plays a round can spend my guess, and the review judges just the habit that I
+   confirmed.
+8. Picking a habit tells me nothing about whether it's right.
+9. A capital does just what its small letter does.
 
 ## Other rules that a player would notice
+- There are six doors, the host opens three, and a host stays for six rounds. The prize is 100
+  coins, and the payment is 15 to 40.
+- Tempter and Angel may withhold the switch, and then you can only stay or take the payment. The
+  other five always offer one.
 - Each host's habit is drawn afresh, so two hosts in a row can share one. No name comes up twice in
   one sitting.
 - A host who favors some goats does so 2 times in 3, and settles ties at random. Otherwise they open
@@ -29,11 +27,21 @@
 - The payment is drawn each round, in steps of 5, and says nothing about the prize or the habit.
 - Every door is opened after each round, even if you took the payment. So no choice buys more
   information than another, and each is graded by that round's worth alone.
+- Marking a door isn't graded, and the review counts it neither as a decision nor as luck. Only the
+  choice to stay, switch or take the payment is graded.
 - No odds or grades are shown until the review.
 - A choice that ties for best is sound. One within 5 coins of the best is close, and any other is
   costly.
-- A show's letter is A+ if every choice was sound. Otherwise it goes by the worth given up: A up to
-  10 coins, B up to 30, C up to 60, and D beyond.
+- A show's letter is A+ if every choice was sound. Otherwise it goes by the worth given up, as the
+  rounded total that the player sees: A up to 10 coins, B up to 30, C up to 60, and D beyond.
+- The guess has a screen of its own, headed "Name the habit", where the doors stay open as the sixth
+  round ended. If they were still rolling up, they're fully open at once.
+- There, 1 to 7 only pick a habit, which stands out in the list even without color. Another digit
+  moves the pick, and the same one leaves it. Space, Enter, s and t do nothing.
+- y names the picked habit and opens the review. With each host nothing is picked at first, and
+  until something is, y does nothing and the key line doesn't offer it.
+- The pick survives a look at the rules and a terminal that's too small, and y does nothing during
+  either.
 - A guess at the habit is sound if no habit was likelier. It wins no coins, and doesn't affect the
   letter.
 - Worths are shown rounded to hundredths of a coin, and totals and the letter use those amounts. A
@@ -42,4 +50,6 @@
   rounds to 5 coins is shown as "just over 5.00".
 - A percentage is 0% or 100% only if it's exactly that.
 - In a terminal smaller than 80 by 24, the game waits, and you can only quit.
+- Key lines show small letters, though capitals work too, on every screen.
 - Nothing is saved, and q quits at once.
+- Tests are enough for what README.md lists as only tested.
