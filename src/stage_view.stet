@@ -11,20 +11,27 @@ import ./wall { Door, Round, Scene, doors, prize_coins }
 const host_row = 10
 
 pub fn draw(edit frame: Frame, app: App) {
-  paint.title_bar(
-    edit frame,
-    "Round {app.round_number()} of {round_count}   Coins {app.show.winnings()}",
-  )
+  paint.title_bar(edit frame, "{heading(app)}   Coins {app.show.winnings()}")
   match app.stage {
-    :marking | :guessing | :reviewing(_) => doors_view.draw_closed(edit frame)
+    :marking => doors_view.draw_closed(edit frame)
     :choosing(scene) => doors_view.draw_scene(edit frame, scene, app.shutter_rows)
     :revealing(round) => doors_view.draw_reveal(edit frame, round, app.shutter_rows)
+    :guessing | :reviewing(_) => {
+      // Shut doors would look like a new round, so these don't wait for their shutters.
+      last = app.show.rounds.last() else panic("the guess comes after the rounds")
+      doors_view.draw_reveal(edit frame, last, shutter_rows: 0)
+    }
   }
 
   draw_host(edit frame, app.host(), speech(app))
   notes_view.draw_habits(edit frame, is_numbered: app.stage is :guessing)
   notes_view.draw_notebook(edit frame, app.show.rounds, app.show.scene)
   paint.key_bar(edit frame, keys(app) + [("?", "rules"), ("q", "quit")])
+}
+
+fn heading(app: App) -> Text {
+  if app.stage is :guessing { return "Name the habit" }
+  "Round {app.round_number()} of {round_count}"
 }
 
 fn draw_host(edit frame: Frame, host: Host, words: Str) {

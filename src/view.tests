@@ -105,6 +105,25 @@ test "after six rounds, the player names the habit before it's revealed" {
   expect screen_after("{whole_show} n8s") == text
 }
 
+test "the guess has a heading of its own, over six open doors" {
+  text = screen_after(whole_show, seed: 7)
+  rows = text.lines()
+  expect rows[0].ends_with("Name the habit   Coins 0") and not text.contains("Round 6 of 6")
+  expect doors_with(rows[4], "|100|") == [1] and doors_with(rows[4], "(o o)") == [2, 3, 4, 5, 6]
+}
+
+test "at the guess, the doors and the notebook are at once as the sixth round ended" (seed: Int) {
+  keys = "3s ".repeat(5) + each("3s", "5t")
+  ended = screen_after(keys, seed)
+
+  // No time passes, so the sixth round's doors haven't begun to roll up.
+  var app = App.new(seed), session = ui.Session.new((80, 24))
+  session.send_keys(" {keys} ")
+  text = render(edit session, edit app)
+  expect text.lines()[1..11] == ended.lines()[1..11]
+  for row in 13..22 { expect text.lines()[row].ends_with(ended.lines()[row][4..]) }
+}
+
 test "the same host stands by the doors all through a show" (seed: Int) {
   var app = App.new(seed), session = ui.Session.new((80, 24))
   hat_and_name = press(edit session, edit app, " ")[10]
