@@ -13,7 +13,8 @@ pub type Stage =
   | choosing(Scene)
   // The round is over, and every door is open.
   | revealing(Round)
-  | guessing
+  // A habit that's picked isn't the guess until it's confirmed.
+  | guessing(picked: Habit?)
   | reviewing(Review)
 
 // All that a key or a timer can do to the game.
@@ -23,7 +24,8 @@ pub type Action =
   | choose(Choice)
   | raise_shutters
   | go_on
-  | guess(Habit)
+  | pick_habit(Habit)
+  | confirm_guess
   | turn_to(Int)
   | meet_next_host
 
@@ -53,7 +55,7 @@ pub type App {
     :marking => @show.scene is none and @show.has_rounds_left()
     :choosing(scene) => @show.scene == scene
     :revealing(round) => @show.scene is none and @show.rounds.last() == round
-    :guessing => not @show.has_rounds_left()
+    :guessing(_) => not @show.has_rounds_left()
     :reviewing(review) =>
       review.is_of(@show.rounds) and @show.has_habit(review.habit) and @show.guess == review.guess
   }
@@ -98,7 +100,7 @@ pub fn App.act(edit self, action: Action) {
     (:marking, :pick_door(door), :choosing(scene)) => scene.marked == door
     (:choosing(_), :pick_door(door), :revealing(round)) => round.choice == :switch(door)
     (:choosing(_), :choose(choice), :revealing(round)) => round.choice == choice
-    (:guessing, :guess(host), :reviewing(review)) => review.guess == host
+    (:guessing(picked), :confirm_guess, :reviewing(review)) => picked == review.guess
     (:reviewing(_), :meet_next_host, :marking) => true
     else => false
   }
@@ -118,7 +120,8 @@ pub fn App.act(edit self, action: Action) {
     :choose(choice) => @choose(choice)
     :raise_shutters => @raise_shutters()
     :go_on => @go_on()
-    :guess(host) => @guess(host)
+    :pick_habit(host) => @pick_habit(host)
+    :confirm_guess => @confirm_guess()
     :turn_to(page) => @turn_to(page)
     :meet_next_host => @meet_next_host()
   }
@@ -166,14 +169,20 @@ fn App.raise_shutters(edit self) {
 
 fn App.go_on(edit self) {
   if @stage is not :revealing(_) { return }
-  @stage = if @show.has_rounds_left() { :marking } else { :guessing }
+  @stage = if @show.has_rounds_left() { :marking } else { :guessing(none) }
 }
 
-fn App.guess(edit self, host: Habit) {
-  claim never panics
-  claim if old @stage is :guessing { @stage is :reviewing(review) and review.guess == host }
+fn App.pick_habit(edit self, host: Habit) {
+  if @stage is :guessing(_) { @stage = :guessing(host) }
+}
 
-  if @stage is not :guessing { return }
+fn App.confirm_guess(edit self) {
+  claim never panics
+  claim if old @stage is :guessing(some(host)) {
+    @stage is :reviewing(review) and review.guess == host
+  }
+
+  :guessing(some(host)) = @stage else return
   record = @show.finish(host)
   review = Review(record)
   prove review.is_of(@show.rounds)

@@ -8,7 +8,8 @@ fn play_through(edit app: App) {
     app.go_on()
   }
 
-  app.guess(:fair)
+  app.pick_habit(:fair)
+  app.confirm_guess()
 }
 
 // The host's looks and name, as the player sees them.

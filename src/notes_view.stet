@@ -1,5 +1,5 @@
 // What the player reasons from: the list of habits, and a notebook of the rounds so far.
-import extra/tui { Frame }
+import extra/tui { Frame, Style }
 import ./habit { Habit, favors_odds, mostly_odds }
 import ./paint
 import ./show { round_count }
@@ -18,6 +18,13 @@ pub fn draw_habits(edit frame: Frame, is_numbered: Bool) {
   }
 
   frame.put(4, legend_row, "Favors: {favors_odds}. Mostly: {mostly_odds}.", paint.faint)
+}
+
+// Makes one of the listed habits stand out.
+pub fn draw_pick(edit frame: Frame, picked: Habit) {
+  row = top_row + 1 + Int(picked)
+  frame.put(0, row, "▶", paint.yours)
+  frame.put(4, row, picked.title, Style { ..paint.yours, reverse: true })
 }
 
 pub fn draw_notebook(edit frame: Frame, rounds: [Round], current: Scene?) {

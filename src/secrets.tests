@@ -66,7 +66,8 @@ test "every habit that fits a show looks the same, up to the guess" (seed: Int) 
   // Tempter and Angel can do anything that another host can.
   expect twins.size >= 2
   for twin in twins {
-    check_alike(seed, real_show(seed), twin, rounds.map(round => keys_for(round)).join("") + "??")
+    keys = rounds.map(round => keys_for(round)).join("") + "??y1234567??"
+    check_alike(seed, real_show(seed), twin, keys)
   }
 }
 
@@ -86,7 +87,7 @@ test "a round looks the same until the choice, wherever the prize is" (seed: Int
   }
 }
 
-// What the player has done so far.
+// What the player has done so far. Picking a habit isn't a move, so it has to look the same.
 fn moves(game: App) -> (List<(Door, Choice)>, Door?, Habit?) {
   played = game.show.rounds.map(round => (round.scene.marked, round.choice))
   (played, game.show.scene?.marked, game.show.guess)
@@ -115,6 +116,10 @@ fn game_after(seed: Int, take dealt: Show, actions: [Action]) -> App {
   game
 }
 
+fn actions_for(rounds: [Round]) -> List<Action> {
+  rounds.flat_map(round => [Action.pick_door(round.scene.marked), :choose(round.choice), :go_on])
+}
+
 // A show is a mark, a choice and going on, for each round.
 type Step = Int where 0 <= it <= 3 * show.round_count
 
@@ -123,9 +128,7 @@ test "no key gives a secret away, at any step of a show" (seed: Int, step: Step)
 
   var rng = random.new(seed)
   rounds = samples.random_rounds(seed)
-  actions = rounds.flat_map(round => {
-    [Action.pick_door(round.scene.marked), :choose(round.choice), :go_on]
-  })
+  actions = actions_for(rounds)
 
   // The twin may have another habit, and another prize in any round that isn't over.
   past = rounds[..(step + 1) / 3]
@@ -143,4 +146,16 @@ test "no key gives a secret away, at any step of a show" (seed: Int, step: Step)
     game_after(seed, real_show(seed), actions[..step]),
     game_after(seed, twin, actions[..step]),
   )
+}
+
+test "no key gives the habit away while one is picked" (seed: Int, picked: Habit) {
+  set_time_limit(120s)
+
+  var rng = random.new(seed)
+  rounds = samples.random_rounds(seed)
+  actions = actions_for(rounds) + [:pick_habit(picked)]
+  others = Habit.all.filter(host => host != show.true_habit(real_show(seed)))
+  twins = others.filter_map(host => show.lookalike(host, rounds, none, seed))
+  twin = rng.choice(twins) else panic("Tempter and Angel can do anything")
+  check_every_key(game_after(seed, real_show(seed), actions), game_after(seed, twin, actions))
 }

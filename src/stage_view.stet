@@ -16,7 +16,7 @@ pub fn draw(edit frame: Frame, app: App) {
     :marking => doors_view.draw_closed(edit frame)
     :choosing(scene) => doors_view.draw_scene(edit frame, scene, app.shutter_rows)
     :revealing(round) => doors_view.draw_reveal(edit frame, round, app.shutter_rows)
-    :guessing | :reviewing(_) => {
+    :guessing(_) | :reviewing(_) => {
       // Shut doors would look like a new round, so these don't wait for their shutters.
       last = app.show.rounds.last() else panic("the guess comes after the rounds")
       doors_view.draw_reveal(edit frame, last, shutter_rows: 0)
@@ -24,13 +24,14 @@ pub fn draw(edit frame: Frame, app: App) {
   }
 
   draw_host(edit frame, app.host(), speech(app))
-  notes_view.draw_habits(edit frame, is_numbered: app.stage is :guessing)
+  notes_view.draw_habits(edit frame, is_numbered: app.stage is :guessing(_))
+  if app.stage is :guessing(some(picked)) { notes_view.draw_pick(edit frame, picked) }
   notes_view.draw_notebook(edit frame, app.show.rounds, app.show.scene)
   paint.key_bar(edit frame, keys(app) + [("?", "rules"), ("q", "quit")])
 }
 
 fn heading(app: App) -> Text {
-  if app.stage is :guessing { return "Name the habit" }
+  if app.stage is :guessing(_) { return "Name the habit" }
   "Round {app.round_number()} of {round_count}"
 }
 
@@ -46,7 +47,7 @@ fn speech(app: App) -> Text {
     :marking => "One door hides {prize_coins} coins. Which will you mark?"
     :choosing(scene) => if app.refused is some(door) { refusal(scene, door) } else { offer(scene) }
     :revealing(round) => outcome(round, app.host().character)
-    :guessing | :reviewing(_) => "That's the show! Now, can you name my little habit?"
+    :guessing(_) | :reviewing(_) => "That's the show! Now, can you name my little habit?"
   }
 }
 
@@ -87,6 +88,7 @@ fn keys(app: App) -> List<(Text, Text)> {
       listed + [("t", "take {scene.payment} coins")]
     }
     :revealing(_) => [("Space", "go on")]
-    :guessing | :reviewing(_) => [("1-7", "name the habit")]
+    :guessing(some(picked)) => [("1-7", "pick a habit"), ("y", "name {picked.title}")]
+    :guessing(none) | :reviewing(_) => [("1-7", "pick a habit")]
   }
 }

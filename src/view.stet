@@ -66,7 +66,7 @@ fn next_action(app: App) -> Action? {
 
   match app.stage {
     :marking | :choosing(_) | :revealing(_) => round_action()
-    :guessing => guess_action()
+    :guessing(_) => guess_action()
     :reviewing(_) => review_action(app.page)
   }
 }
@@ -87,10 +87,10 @@ fn round_action() -> Action? {
 
 fn guess_action() -> Action? {
   for at, host in Habit.all {
-    if is_digit_pressed(at + 1) { return :guess(host) }
+    if is_digit_pressed(at + 1) { return :pick_habit(host) }
   }
 
-  none
+  if ui.is_pressed(:char('y')) { :confirm_guess } else { none }
 }
 
 fn review_action(page: Page) -> Action? {

@@ -124,6 +124,74 @@ test "at the guess, the doors and the notebook are at once as the sixth round en
   for row in 13..22 { expect text.lines()[row].ends_with(ended.lines()[row][4..]) }
 }
 
+// The text on the screen after the six rounds of seed 7, whose host is Nervous, and these keys.
+fn guess_screen(keys: Str) -> Text { screen_after(whole_show + keys, seed: 7) }
+
+// Expects the guess's screen, with just this habit picked in the list and in the key line.
+fn check_picked(text: Str, picked: Habit?) {
+  rows = text.lines()
+  expect rows[0].contains("Name the habit")
+  for at, host in Habit.all {
+    marker = if host == picked { "▶" } else { " " }
+    expect rows[14 + at].starts_with("{marker} {at + 1} {host.title}")
+  }
+
+  offer: Text = if picked is some(host) { "y  name {host.title}   " } else { "" }
+  expect rows[23].trim() == "1-7  pick a habit   {offer}?  rules   q  quit"
+}
+
+test "no habit is picked at first, and then y does nothing" {
+  check_picked(guess_screen(""), none)
+  expect guess_screen("y") == guess_screen("")
+}
+
+test "playing on as if it were a round only picks a habit" {
+  check_picked(guess_screen("3s t\r"), :righty)
+  expect guess_screen("3s t\r") == guess_screen("3")
+}
+
+test "another digit moves the pick, the same one leaves it, and y names it" {
+  check_picked(guess_screen("3s t\r5"), :nervous)
+  check_picked(guess_screen("3s t\r55"), :nervous)
+  text = guess_screen("3s t\r55y")
+  expect text.contains("You named Nervous: right, and a sound guess.")
+  expect text.contains("Decisions  D ") and text.contains("You gave up 236.38 coins of worth.")
+}
+
+test "no run of a round's keys spends the guess, and the last pick counts" (picks: List<u8>) {
+  round_keys = "1234567st \r".char_list()
+  keys = picks.first_items(30).map(pick => "{round_keys[pick % round_keys.size]}").join("")
+  picked = keys.bytes.filter(key => key.is_digit()).last().map(key => Habit.all[key - '1'])
+  check_picked(guess_screen(keys), picked)
+  if picked is some(host) {
+    expect guess_screen("{keys}y").contains("You named {host.title}:")
+  }
+}
+
+test "the pick survives a look at the rules, where y does nothing" {
+  expect guess_screen("3?y").contains("How to play")
+  check_picked(guess_screen("3?y "), :righty)
+  check_picked(guess_screen("3?5y?"), :righty)
+  expect guess_screen("3?y y").contains("You named Righty: wrong, and Nervous was likelier.")
+}
+
+test "the pick survives a terminal that's too small, where y does nothing" {
+  var app = App.new(7), session = ui.Session.new((80, 24))
+  _ = press(edit session, edit app, " {whole_show}3")
+  session.resize(each((79, 24), (80, 23)))
+  expect press(edit session, edit app, "y5y")[0].contains("at least 80 by 24")
+  session.resize((80, 24))
+  check_picked(render(edit session, edit app), :righty)
+  expect press(edit session, edit app, "y")[7].contains("You named Righty:")
+}
+
+test "the pick isn't carried over to the next host" {
+  text = guess_screen("3s t\r55yn")
+  expect text.contains("Baron Sable") and text.contains("Round 1 of 6") and not text.contains("▶")
+  check_picked(guess_screen("3s t\r55yn{whole_show}"), none)
+  check_picked(guess_screen("3s t\r55yn{whole_show}y"), none)
+}
+
 test "the same host stands by the doors all through a show" (seed: Int) {
   var app = App.new(seed), session = ui.Session.new((80, 24))
   hat_and_name = press(edit session, edit app, " ")[10]
@@ -133,14 +201,14 @@ test "the same host stands by the doors all through a show" (seed: Int) {
 }
 
 test "the next host starts afresh" {
-  text = screen_after("{whole_show}1n")
+  text = screen_after("{whole_show}1yn")
   expect text.contains("Round 1 of 6   Coins 0") and not text.contains("yes")
 }
 
 const sample_show = "3s 3s 3t 3s 3s 3s "
 
 test "the review grades decisions, luck and the guess separately" {
-  text = screen_after("{sample_show}4")
+  text = screen_after("{sample_show}4y")
   expect text.contains("Decisions  D        1 of 6 sound. You gave up 153.30 coins of worth.")
   expect text.contains("Luck       +93.35   Your choices were worth 146.65 coins. You won 240.")
   expect text.contains("Habit      Nervous")
@@ -150,23 +218,23 @@ test "the review grades decisions, luck and the guess separately" {
   )
 
   // Righty and Nervous explain this show equally well.
-  expect screen_after("{sample_show}3").contains("You named Righty: wrong, but a sound guess.")
-  expect screen_after("{sample_show}5").contains("You named Nervous: right, and a sound guess.")
+  expect screen_after("{sample_show}3y").contains("You named Righty: wrong, but a sound guess.")
+  expect screen_after("{sample_show}5y").contains("You named Nervous: right, and a sound guess.")
 }
 
 const left = "\x1b[D"
 const right = "\x1b[C"
 
 test "the review's pages turn, and stop at each end" {
-  review = "{sample_show}4"
+  review = "{sample_show}4y"
   expect screen_after(review + left) == screen_after(review)
   expect screen_after("{review}{right} {right}{left}").contains("Review: round 2")
   expect screen_after("{review}6   ").contains("Review: the habit   Page 8 of 8")
-  expect screen_after("{review}6n{whole_show}1").contains("Review: summary")
+  expect screen_after("{review}6n{whole_show}1y").contains("Review: summary")
 }
 
 test "a round's page has each choice's worth, and each habit's odds" {
-  text = screen_after("{sample_show}41")
+  text = screen_after("{sample_show}4y1")
   expect text.contains("▶ stay        ━━             11.11        11%  1/9")
   expect text.contains("  switch to 4 ━━━━━━━        50.00 best   50%  1/2")
   expect text.contains("Nervous   40%  2/5" + " ".repeat(32) + "3%    63%    35%     50%")
@@ -175,20 +243,20 @@ test "a round's page has each choice's worth, and each habit's odds" {
 test "a sound choice that lost is called sound" {
   // The first round's prize is behind 4, and the second's behind 1, where 1 and 2 are worth the
   // same.
-  text = screen_after("3s 32 3s 3s 3s 3s 12")
+  text = screen_after("3s 32 3s 3s 3s 3s 1y2")
   expect text.contains("Your choice was sound, and won 0 coins.") and text.contains("just bad luck")
 }
 
 test "a costly choice isn't said to be just the 5 coins short that count as close" {
   // The second round's payment is 35, and door 2 is worth 40.0012.
-  text = screen_after("34 1t 1s 1s 1s 1s 12", seed: 3)
+  text = screen_after("34 1t 1s 1s 1s 1s 1y2", seed: 3)
   expect text.contains("Your choice was costly")
   expect text.contains("The best was worth just over 5.00 more.")
 }
 
 test "two misses that each round to nothing aren't said to come to under 0.01" {
   // The last two choices give up 0.0138 coins between them.
-  expect screen_after("12 14 61 2t 52 13 1", seed: 70)
+  expect screen_after("12 14 61 2t 52 13 1y", seed: 70)
     .contains("4 of 6 sound. You gave up under 0.02 coins of worth.")
 }
 
@@ -298,7 +366,7 @@ test "two shows in a row are drawn as they were dealt, and reviewed as they were
     (prizes, habit) = (shows.prizes(app.show), shows.true_habit(app.show))
     rounds = prizes.map(prize => play_round(edit session, edit app, edit rng, prize))
     guess = rng.below(7)
-    summary = press(edit session, edit app, "{guess + 1}")
+    summary = press(edit session, edit app, "{guess + 1}y")
     expect app.stage == :reviewing(Review(Record { rounds, guess: Habit.all[guess], habit }))
     for at, round in rounds {
       sketch = notebook_line(round.scene, round.prize)

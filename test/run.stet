@@ -40,6 +40,8 @@ fn main() {
 
     wait_for(terminal, edit screen, "name my little habit")
     terminal.add("1".bytes)
+    wait_for(terminal, edit screen, "y  name Fair")
+    terminal.add("y".bytes)
     for page in 1..=8 {
       wait_for(terminal, edit screen, "Page {page} of 8")
       terminal.add(if page < 8 { " " } else { "n" })

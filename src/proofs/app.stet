@@ -14,7 +14,7 @@ spec fn is_due(before: Stage, one: Stage, other: Stage) -> Bool {
   match (before, one, other) {
     (:marking, :choosing(a), :choosing(b)) => a != b
     (:choosing(_), :revealing(a), :revealing(b)) => a.prize != b.prize
-    (:guessing, :reviewing(a), :reviewing(b)) => a.habit != b.habit
+    (:guessing(_), :reviewing(a), :reviewing(b)) => a.habit != b.habit
     else => false
   }
 }
