@@ -11,6 +11,14 @@ with Env = FakeEnv.new(),
   Stdout, Console = FakeStdout.new(),
   Terminal = FakeTerminal.new()
 
+// Plays the output on an emulator, up to where the program leaves the full screen.
+fn last_screen() -> Text {
+  (drawn, _) = Stdout.out.cut_bytes("\x1b[?1049l")
+  var screen = tui.Pane.new(80, 24, 0)
+  _ = screen.push(drawn)
+  screen.frame(0).text()
+}
+
 test "q quits, and the terminal is put back" {
   // If the q were lost, the program would rightly keep running.
   run_as_written()
@@ -18,6 +26,20 @@ test "q quits, and the terminal is put back" {
   Stdin.after(2s, "q")
   expect main() == 0 and Terminal.mode is :normal
   expect Stdout.out.contains("MARKED")
+}
+
+test "Q quits too" with Env = FakeEnv { arguments: ["--seed", "7"] } {
+  run_as_written()
+  Stdin.after(1s, " 3T")
+  Stdin.after(2s, "Q")
+  expect main() == 0 and last_screen().contains("Coins 40")
+}
+
+test "Q quits in a terminal that's too small" {
+  run_as_written()
+  (Terminal.columns, Terminal.rows) = (60, 20)
+  Stdin.after(1s, " Q")
+  expect main() == 0 and last_screen().contains("Make the terminal at least")
 }
 
 test "Ctrl-C isn't a success" {
@@ -42,13 +64,7 @@ test "--seed chooses the game" with Env = FakeEnv { arguments: ["--seed", "1"] }
   run_as_written()
   Stdin.after(1s, " 34")
   Stdin.after(2s, "q")
-  expect main() == 0
-
-  // Play the output on an emulator, up to where the program leaves the full screen.
-  (drawn, _) = Stdout.out.cut_bytes("\x1b[?1049l")
-  var screen = tui.Pane.new(80, 24, 0)
-  _ = screen.push(drawn)
-  expect screen.frame(0).text().contains("Door 4 it is.")
+  expect main() == 0 and last_screen().contains("Door 4 it is.")
 }
 
 // All that's drawn in a sitting of six rounds.

@@ -19,7 +19,7 @@ pub fn show(edit app: App) {
   // The game changes only by an Action, so the proof that actions keep secrets leaves nothing out.
   claim identical(app, old app) or any action: Action { identical(app, (old app).after(action)) }
 
-  if ui.is_pressed(:char('q')) { ui.quit() }
+  if is_letter_pressed('q') { ui.quit() }
   ui.with_size((columns, rows) => {
     // A player who can't see the whole screen mustn't be graded on it, so the game waits.
     if columns < paint.columns or rows < paint.rows {
@@ -54,6 +54,11 @@ pub proof fn screen_keeps_secrets(one: App, other: App) {
   claim identical(screen(one), screen(other))
 }
 
+// A capital counts too, since Caps Lock may be on.
+fn is_letter_pressed(letter: Char) -> Bool {
+  ui.is_pressed(:char(letter)) or ui.is_pressed(:char(letter.upper_ascii()))
+}
+
 fn is_digit_pressed(digit: Int) -> Bool { ui.is_pressed(:char(Char(u8('0' + digit)))) }
 
 fn is_go_on_pressed() -> Bool { ui.is_pressed(:char(' ')) or ui.is_pressed(:enter) }
@@ -80,8 +85,8 @@ fn round_action() -> Action? {
     if is_digit_pressed(door) { return :pick_door(door) }
   }
 
-  if ui.is_pressed(:char('s')) { return :choose(:stay) }
-  if ui.is_pressed(:char('t')) { return :choose(:take_payment) }
+  if is_letter_pressed('s') { return :choose(:stay) }
+  if is_letter_pressed('t') { return :choose(:take_payment) }
   if is_go_on_pressed() { :go_on } else { none }
 }
 
@@ -90,7 +95,7 @@ fn guess_action() -> Action? {
     if is_digit_pressed(at + 1) { return :pick_habit(host) }
   }
 
-  if ui.is_pressed(:char('y')) { :confirm_guess } else { none }
+  if is_letter_pressed('y') { :confirm_guess } else { none }
 }
 
 fn review_action(page: Page) -> Action? {
@@ -100,5 +105,5 @@ fn review_action(page: Page) -> Action? {
 
   if ui.is_pressed(:left) { return :turn_to(page - 1) }
   if ui.is_pressed(:right) or is_go_on_pressed() { return :turn_to(page + 1) }
-  if ui.is_pressed(:char('n')) { :meet_next_host } else { none }
+  if is_letter_pressed('n') { :meet_next_host } else { none }
 }

@@ -1,4 +1,5 @@
 import random
+import ./app { Stage }
 import ./review { Review }
 import ./show as shows { Record }
 import ./wall { Choice, Door, Round, Scene }
@@ -90,7 +91,7 @@ test "no run of keys breaks the game" (seed: Int, picks: List<u8>) {
   var app = App.new(seed), session = ui.Session.new((80, 24))
   _ = render(edit session, edit app)
   for pick in picks.first_items(150) {
-    events = session.active_events().filter(event => event != :key(:char('q'), :plain))
+    events = session.active_events().filter(event => event is not :key(:char('q' | 'Q'), :plain))
     session.send_event(events[pick % events.size])
     expect render(edit session, edit app).contains("quit")
   }
@@ -203,6 +204,39 @@ test "the same host stands by the doors all through a show" (seed: Int) {
 test "the next host starts afresh" {
   text = screen_after("{whole_show}1yn")
   expect text.contains("Round 1 of 6   Coins 0") and not text.contains("yes")
+}
+
+test "a game can be played with Caps Lock on" {
+  text = screen_after("3T", seed: 7)
+  expect text.lines()[0].contains("Coins 40") and text.contains("The prize was behind door 2.")
+  expect screen_after("3S ".repeat(6) + "5Y", seed: 7) == guess_screen("3s t\r55y")
+
+  next_show = guess_screen("3s t\r55yN")
+  expect next_show.contains("Baron Sable") and next_show.contains("Round 1 of 6")
+}
+
+// The frame, the stage and whether the game has quit, once this key is typed into a copy of
+// `start`.
+fn outcome_of(key: Char, start: App, size: (Int, Int)) -> (List<List<tui.Run>>, Stage, Bool) {
+  var app = start, session = ui.Session.new(size)
+  session.send_keys("{key}")
+  frame = session.render((edit provider) => with ui.View = edit provider { show(edit app) })
+  (frame.runs(), app.stage, session.has_quit())
+}
+
+test "every capital does just what its small letter does, on every screen" {
+  (guessing, picked, reviewing) = (" {whole_show}", " {whole_show}3", " {whole_show}3y")
+  keys: Text =
+    each("", " ", " 3", " 3?", " 3s", guessing, picked, "{picked}?", reviewing, "{reviewing}2")
+  var app = App.new(7), session = ui.Session.new((80, 24))
+  _ = press(edit session, edit app, keys)
+
+  size = each((80, 24), (60, 20))
+  for letter in "abcdefghijklmnopqrstuvwxyz".chars {
+    outcome = outcome_of(letter.upper_ascii(), app, size)
+    expect outcome == outcome_of(letter, app, size)
+    expect outcome.2 == (letter == 'q')
+  }
 }
 
 const sample_show = "3s 3s 3t 3s 3s 3s "
