@@ -114,6 +114,24 @@ pub fn App.act(edit self, action: Action) {
     }
   }
 
+  // The review opens only when a picked habit is confirmed, and then it always does.
+  claim (old @stage is not :reviewing(_) and @stage is :reviewing(_))
+    == (old @stage is :guessing(some(_)) and action is :confirm_guess)
+
+  // Nothing is picked at first, and only picking a habit moves the pick.
+  claim if @stage is :guessing(picked) {
+    match (old @stage, action) {
+      (:guessing(_), :pick_habit(host)) => picked == host
+      (:guessing(earlier), _) => picked == earlier
+      else => picked is none
+    }
+  }
+
+  // Until the player confirms it, no action spends the guess or leaves its screen.
+  claim if old @stage is :guessing(_) and action is not :confirm_guess {
+    @stage is :guessing(_) and @show.guess is none
+  }
+
   match action {
     :set_help(is_shown) => @set_help(is_shown)
     :pick_door(door) => @pick_door(door)

@@ -28,3 +28,13 @@ pub fn action_keeps_secrets(edit one: App, edit other: App, action: Action) -> P
   other.act(action)
   proof_only(one.looks_like(other) or is_due(before, one.stage, other.stage))
 }
+
+// Picking a habit never tells two games apart, even if it's right in just one of them.
+pub fn pick_keeps_secrets(edit one: App, edit other: App, host: Habit) -> ProofOnly<Bool> {
+  proved require one.looks_like(other)
+  claim result
+
+  one.act(:pick_habit(host))
+  other.act(:pick_habit(host))
+  proof_only(one.looks_like(other))
+}
