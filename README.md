@@ -17,9 +17,12 @@ odds as exact fractions.
 | 1 to 6 | Marks a door, switches to one, or opens that round in the review |
 | s, t | Stays, or takes the payment |
 | Space or Enter | Goes on |
-| 1 to 7 | Names the habit, after the last round |
+| 1 to 7 | Picks a habit, after the last round |
+| y | Names the picked habit as your one guess, and opens the review |
 | Left, Right, n | Turn the review's pages, or bring on the next host |
 | ?, q | Show the rules and each habit's odds, or quit |
+
+A capital does the same as its small letter.
 
 ## What's proved
 **The show**
@@ -33,6 +36,9 @@ odds as exact fractions.
 - A choice that's on offer is always taken, and no other is. No action marks, chooses or guesses
   anything but what it was asked to. A round pays 100 coins if your door hides the prize, nothing if
   it doesn't, or else the payment.
+- Only confirming a picked habit spends your guess. It always opens the review, which judges just
+  that habit. With each host nothing is picked at first, and only picking a habit moves the pick.
+  That y alone confirms, and not during the rules or in a small terminal, is only tested.
 
 **The odds and the review**
 - The odds of each door and each habit are exactly what Bayes' rule gives, from a count of the rolls
@@ -59,6 +65,7 @@ odds as exact fractions.
   the guess. This covers `screen` in src/view.stet and every `Action`, and no key or timer changes
   the game except by one of those. Which action a key asks for, and the way from that screen to the
   terminal, are only tested.
+- Picking a habit never tells two such games apart, even if it's right in just one of them.
 
 Unless it says that nothing panics, a proof covers the calls that return. The proofs rely on the
 claims of Stet's own libraries.
@@ -76,7 +83,9 @@ claims of Stet's own libraries.
   you gave up is also compared with the exact amounts, in shows where rounding matters. The words
   and numbers in the help and the legend are compared with what hosts really do.
 - The keys. Every key that a round or the guess listens for is also typed into shows that differ
-  only in their secrets, and the frames are compared, with their colors.
+  only in their secrets, and the frames are compared, with their colors. Every capital is compared
+  with its small letter on each kind of screen, including the one for a terminal that's too small.
+- That the guess's screen keeps the sixth round's doors open, and shows which habit is picked.
 - That each sitting is a new game, unless you give a seed.
 
 Other arithmetic is checked for overflow as the game runs.
