@@ -14,6 +14,12 @@ None.
    confirmed.
 8. Picking a habit tells me nothing about whether it's right.
 9. A capital does just what its small letter does.
+10. The coach knows only what I had seen. A round's page is the same during the round and in the
+    review, wherever the prize is and whatever the habit.
+11. The coach's advice is what I'm graded by: a choice is marked best exactly when it would be graded
+    sound.
+12. Each round in which I asked before choosing costs me 10 toward the letter, once, and asking
+    changes nothing else.
 
 ## Other rules that a player would notice
 - There are six doors, the host opens three, and a host stays for six rounds. The prize is 100
@@ -29,11 +35,25 @@ None.
   information than another, and each is graded by that round's worth alone.
 - Marking a door isn't graded, and the review counts it neither as a decision nor as luck. Only the
   choice to stay, switch or take the payment is graded.
-- No odds or grades are shown until the review.
+- Apart from the coach's page, no odds or grades are shown until the review.
 - A choice that ties for best is sound. One within 5 coins of the best is close, and any other is
   costly.
-- A show's letter is A+ if every choice was sound. Otherwise it goes by the worth given up, as the
-  rounded total that the player sees: A up to 10 coins, B up to 30, C up to 60, and D beyond.
+- A show's letter is A+ if every choice was sound and no round was coached. Otherwise it goes by the
+  worth given up, as the rounded total that the player sees, plus 10.00 for each coached round: A up
+  to 10, B up to 30, C up to 60, and D beyond.
+- While the host waits for a choice, c opens the coach's page, and that round is then coached,
+  however often you look. The key line gives the price until then. Before a mark, after a choice, on
+  the guess's screen, during the rules and in a terminal that's too small, c does nothing.
+- The coach's page has the notebook, and a table of how often each habit would do just what the host
+  did, in exact fractions: a column for each finished round, and one for each door that's still
+  shut. It gives each habit's chance, how the cells lead to it, every habit that ties for likeliest,
+  and each choice's worth, with "best" by all that tie exactly for best.
+- There, c, Space, Enter or Escape goes back to just where you were, ? shows the rules and then the
+  page again, q quits, and no other key does anything.
+- The coach's price isn't paid in coins, and changes only the letter. The summary puts a * by each
+  coached round and says what they add, or nothing if there were none. Each host starts with none.
+- In the review the coach is free. On a round's page, c opens that round's page as it was before the
+  choice. On the summary and the habit's page, it opens one for the whole show, with no choices.
 - The guess has a screen of its own, headed "Name the habit", where the doors stay open as the sixth
   round ended. If they were still rolling up, they're fully open at once.
 - There, 1 to 7 only pick a habit, which stands out in the list even without color. Another digit
