@@ -43,6 +43,8 @@ type OfferRoll = Int where 0 <= it < offer_sides
 // All of the chance in what a host does in one round. There are 300 equally likely rolls.
 pub data Dice { taste: TasteRoll, pick: PickRoll, offer: OfferRoll }
 
+pub const roll_count = taste_sides * pick_sides * offer_sides
+
 const all_openings: List<Opening> = list_openings()
 
 fn list_openings() -> List<Opening> {

@@ -88,6 +88,10 @@ pub fn Ratio.in_lowest_terms(self) -> Text {
   if terms[1] == nat(1) { "{terms[0]}" } else { "{terms[0]}/{terms[1]}" }
 }
 
+pub fn of_scene(host: Habit, scene: Scene, prize: Door) -> Ratio {
+  Ratio { part: nat(likelihood(host, scene, prize)), whole: nat(900) }
+}
+
 fn weight_of(host: Habit, past: [Round]) -> Nat {
   var weight = nat(1)
   for round in past {

@@ -90,6 +90,14 @@ fn all_ways(past: [Round], scene: Scene) -> Int {
   doors.sum(prize => ways_for_door(prize, past, scene))
 }
 
+// How often this host would do just what was seen, if the prize is behind this door.
+pub fn of_scene(host: Habit, scene: Scene, prize: Door) -> Fraction {
+  claim never panics
+  claim result.equals(host.ways(scene, prize), 300)
+
+  Fraction(host.ways(scene, prize), habit.roll_count)
+}
+
 // The chance that the prize is behind this door, when it's time to choose.
 pub fn of_door(prize: Door, past: [Round], scene: Scene) -> Fraction {
   require past.size < round_count

@@ -31,6 +31,7 @@ test "every scene's ways agree with the model" {
   for scene in samples.all_scenes() {
     for prize in doors {
       expect host.ways(scene, prize) * 3 == model.likelihood(host, scene, prize)
+      expect model.of_scene(host, scene, prize).is_exactly(of_scene(host, scene, prize))
     }
   }
 }

@@ -114,7 +114,7 @@ proof fn one_is_best(listed: [Alternative], past: [Round], scene: Scene) {
   prove listed[fraction.greatest_at(worths)].is_best
 }
 
-fn list_alternatives(past: [Round], scene: Scene) -> List<Alternative> {
+pub fn list_alternatives(past: [Round], scene: Scene) -> List<Alternative> {
   require past.size < round_count
   claim never panics
   claim lists_choices(result, past, scene)

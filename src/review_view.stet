@@ -7,7 +7,7 @@ import ./notes_view
 import ./odds
 import ./paint
 import ./review { Coins, Review, RoundReview, to_coins }
-import ./wall { Choice, doors, prize_coins }
+import ./wall { Choice, prize_coins }
 
 table grade_style(rating: Grade) -> Style {
   :sound  => Style { color: :green, bold: true }
@@ -183,7 +183,7 @@ fn belief_style(chance: Fraction, all: [Fraction]) -> Style {
 
 fn draw_beliefs(edit frame: Frame, top: Int, each: RoundReview) {
   scene = each.round.scene
-  closed = doors.filter(door => not scene.opened.has(door))
+  closed = scene.shut_doors()
   frame.put(2, top, "What you could have inferred", paint.heading)
   frame.put(52, top, "if so, prize is at   after", paint.faint)
   frame.put(4, top + 1, "habit  chance  exactly", paint.faint)

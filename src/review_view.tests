@@ -3,7 +3,7 @@ import ./habit { Habit }
 import ./model
 import ./samples
 import ./show { Record }
-import ./wall { Round }
+import ./wall { Round, doors }
 
 test "a lucky guess isn't called sound" {
   lucky = Review { rounds: [], habit: :fair, guess: :fair, likeliest: [:lefty] }

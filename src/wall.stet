@@ -23,6 +23,8 @@ pub fn Opening.has(self, door: Door) -> Bool {
 pub data Scene { marked: Door, opened: Opening, offers_switch: Bool, payment: Payment }
   where not opened.has(marked)
 
+pub fn Scene.shut_doors(self) -> List<Door> { doors.filter(door => not @opened.has(door)) }
+
 pub type Choice = stay | switch(Door) | take_payment
 
 pub fn Scene.allows(self, choice: Choice) -> Bool {
