@@ -9,13 +9,13 @@ import ./paint
 import ./review { Coins, Review, RoundReview, to_coins }
 import ./wall { Choice, prize_coins }
 
-table grade_style(rating: Grade) -> Style {
+pub table grade_style(rating: Grade) -> Style {
   :sound  => Style { color: :green, bold: true }
   :close  => Style { color: :yellow, bold: true }
   :costly => Style { color: :red, bold: true }
 }
 
-fn choice_words(choice: Choice) -> Text {
+pub fn choice_words(choice: Choice) -> Text {
   match choice {
     :stay => "stay"
     :switch(door) => "switch to {door}"
@@ -176,7 +176,7 @@ fn draw_alternatives(edit frame: Frame, top: Int, each: RoundReview) {
 }
 
 // The likeliest habits stand out, and those that are ruled out fade.
-fn belief_style(chance: Fraction, all: [Fraction]) -> Style {
+pub fn belief_style(chance: Fraction, all: [Fraction]) -> Style {
   if all.all(other => chance.is_at_least(other)) { return paint.gold }
   if chance.numerator == 0 { paint.faint } else { paint.plain }
 }
