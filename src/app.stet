@@ -3,6 +3,7 @@ part proofs/app
 
 import random
 import ./cast { Host }
+import ./coach { Lesson }
 import ./habit { Habit }
 import ./review { Review }
 import ./show { Show, round_count }
@@ -28,6 +29,8 @@ pub type Action =
   | confirm_guess
   | turn_to(Int)
   | meet_next_host
+  | ask_coach
+  | leave_coach
 
 // The review's pages are its summary, one for each round, and one about the habit.
 pub const last_page = round_count + 1
@@ -48,6 +51,8 @@ pub type App {
   // How much of each door that has just been opened is still covered.
   pub readonly shutter_rows: ShutterRows = 0,
   pub readonly page: Page = 0,
+  // The coach's page, while it's open. It covers the stage or the review, and the rules cover it.
+  pub readonly lesson: Lesson? = none,
   pub readonly shows_help: Bool = true,
 }
   // The stage is always this show's, and so is the review.
@@ -82,6 +87,7 @@ pub spec fn App.looks_like(self, other: App) -> Bool {
     and @refused == other.refused
     and @shutter_rows == other.shutter_rows
     and @page == other.page
+    and @lesson == other.lesson
     and @shows_help == other.shows_help
 }
 
@@ -142,6 +148,8 @@ pub fn App.act(edit self, action: Action) {
     :confirm_guess => @confirm_guess()
     :turn_to(page) => @turn_to(page)
     :meet_next_host => @meet_next_host()
+    :ask_coach => @ask_coach()
+    :leave_coach => @leave_coach()
   }
 }
 
@@ -218,6 +226,22 @@ fn App.meet_next_host(edit self) {
   @hosts_met += 1
   @page = 0
   @stage = :marking
+}
+
+fn App.ask_coach(edit self) {
+  if @lesson_on_offer() is some(lesson) { @lesson = lesson }
+}
+
+fn App.leave_coach(edit self) { @lesson = none }
+
+// The page that the coach would open just now, if any.
+pub fn App.lesson_on_offer(self) -> Lesson? {
+  rounds = @show.rounds
+  match @stage {
+    :reviewing(_) if @page == 0 or @page == last_page => coach.for_show(rounds)
+    :reviewing(_) => coach.for_round(rounds[..@page - 1], rounds[@page - 1].scene)
+    :marking | :choosing(_) | :revealing(_) | :guessing(_) => none
+  }
 }
 
 // Rounds are numbered from 1.

@@ -55,6 +55,7 @@ pub fn draw(edit frame: Frame, review: Review, page: Page) {
     ("← →", "turn the page"),
     ("1-6", "round"),
     ("n", "next host"),
+    ("c", "coach"),
     ("?", "rules"),
     ("q", "quit"),
   ])

@@ -2,6 +2,7 @@
 import extra/term_ui as ui
 import extra/tui { Frame }
 import ./app { Action, App, Page, last_page }
+import ./coach_view
 import ./habit { Habit }
 import ./help_view
 import ./paint
@@ -39,6 +40,8 @@ fn screen(app: App) -> Frame {
   var frame = Frame.new((paint.columns, paint.rows))
   if app.shows_help {
     help_view.draw(edit frame)
+  } else if app.lesson is some(lesson) {
+    coach_view.draw(edit frame, lesson)
   } else if app.stage is :reviewing(review) {
     review_view.draw(edit frame, review, app.page)
   } else {
@@ -63,11 +66,15 @@ fn is_digit_pressed(digit: Int) -> Bool { ui.is_pressed(:char(Char(u8('0' + digi
 
 fn is_go_on_pressed() -> Bool { ui.is_pressed(:char(' ')) or ui.is_pressed(:enter) }
 
+fn is_back_pressed() -> Bool { is_go_on_pressed() or ui.is_pressed(:escape) }
+
 // What the key or the timer that has just come in asks for.
 fn next_action(app: App) -> Action? {
   if app.shutter_rows > 0 and ui.every("shutters", shutter_step) { return :raise_shutters }
   if ui.is_pressed(:char('?')) { return :set_help(not app.shows_help) }
   if app.shows_help { return help_action() }
+  if app.lesson is not none { return coach_action() }
+  if is_letter_pressed('c') { return :ask_coach }
 
   match app.stage {
     :marking | :choosing(_) | :revealing(_) => round_action()
@@ -77,7 +84,11 @@ fn next_action(app: App) -> Action? {
 }
 
 fn help_action() -> Action? {
-  if is_go_on_pressed() or ui.is_pressed(:escape) { :set_help(false) } else { none }
+  if is_back_pressed() { :set_help(false) } else { none }
+}
+
+fn coach_action() -> Action? {
+  if is_back_pressed() or is_letter_pressed('c') { :leave_coach } else { none }
 }
 
 fn round_action() -> Action? {

@@ -226,8 +226,19 @@ fn outcome_of(key: Char, start: App, size: (Int, Int)) -> (List<List<tui.Run>>, 
 
 test "every capital does just what its small letter does, on every screen" {
   (guessing, picked, reviewing) = (" {whole_show}", " {whole_show}3", " {whole_show}3y")
-  keys: Text =
-    each("", " ", " 3", " 3?", " 3s", guessing, picked, "{picked}?", reviewing, "{reviewing}2")
+  keys: Text = each(
+    "",
+    " ",
+    " 3",
+    " 3?",
+    " 3s",
+    guessing,
+    picked,
+    "{picked}?",
+    reviewing,
+    "{reviewing}2",
+    "{reviewing}c",
+  )
   var app = App.new(7), session = ui.Session.new((80, 24))
   _ = press(edit session, edit app, keys)
 
@@ -412,4 +423,83 @@ test "two shows in a row are drawn as they were dealt, and reviewed as they were
       and summary[7].contains("You named {Habit.all[guess].title}")
     _ = press(edit session, edit app, "n")
   }
+}
+
+// With seed 7, these choices are all sound.
+const best_choices = ["1", "1", "4", "1", "4", "1"]
+
+// The keys for the first rounds of that show, with `asking` typed before each of these choices.
+fn best_rounds(count: Size, coached: [Int] = [], asking: Str = "cc") -> Text {
+  List
+    .filled_by(count, at => "3{if coached.has(at + 1) { asking } else { "" }}{best_choices[at]} ")
+    .join("")
+}
+
+// The text on the screen after that whole show, its guess and these keys.
+fn best_review(keys: Str) -> Text { screen_after("{best_rounds(6)}5y{keys}", seed: 7) }
+
+test "every page of the review offers the coach, for nothing" {
+  page = each(0..=last_page)
+  expect best_review(" ".repeat(page)).lines()[23].trim()
+    == "← →  turn the page   1-6  round   n  next host   c  coach   ?  rules   q  quit"
+}
+
+test "a round's review opens the coach's page from before its choice" {
+  text = best_review("4c")
+  lines = text.lines()
+  expect lines[0].ends_with("Coach: round 4")
+  rows = coach_view.table_rows(lines)
+  expect rows[0] == "Habit round 1 round 2 round 3 door 1 door 2 door 3 chance"
+  expect rows[3] == "Righty 3/4 3/4 1/12 3/4 3/4 7/10 22%"
+  expect rows[5] == "Nervous 3/4 3/4 5/12 3/4 3/4 1/30 76%"
+  expect rows[8] == "Likeliest: Nervous"
+  expect coach_view.choice_rows(lines)
+    == ["stay 8.92", "switch to 1 45.54 best", "switch to 2 45.54 best", "payment 25.00"]
+  expect lines[18].ends_with("4  ?  ? [?] g  g  g  yes") and lines[19].ends_with(" 5")
+
+  expect best_review("4c ") == best_review("4")
+  expect best_review("4c {left.repeat(4)}") == best_review("")
+  expect best_review("").contains("Decisions  A+ ")
+}
+
+test "the summary and the habit's page open the coach's page for the whole show" {
+  text = best_review("c")
+  lines = text.lines()
+  expect lines[0].ends_with("Coach: the whole show")
+  rows = coach_view.table_rows(lines)
+  expect rows[3] == "Righty 3/4 3/4 1/12 3/4 1/12 3/4 2%"
+  expect rows[5] == "Nervous 3/4 3/4 5/12 3/4 3/4 3/4 98%"
+  expect coach_view.choice_rows(lines).is_empty()
+  expect best_review("6 c") == text
+}
+
+fn place_in(app: App) -> (Stage, Page, Door?) { (app.stage, app.page, app.refused) }
+
+const escape: tui.Event = :key(:escape, :plain)
+
+test "the coach's page takes only its own keys, and goes back to just where it was opened" {
+  start: Text = each("{best_rounds(6)}5y", "{best_rounds(6)}5y4", "{best_rounds(6)}5y6 ")
+  var app = App.new(7), session = ui.Session.new((80, 24))
+  before = press(edit session, edit app, " {start}")
+  page = press(edit session, edit app, "c")
+  expect page[0].contains("Coach: ") and page[23].trim() == "Space  back   ?  rules   q  quit"
+
+  place = place_in(app)
+  for key in u8('!')..=u8('~') {
+    if "cCqQ?".has(key) { continue }
+    expect press(edit session, edit app, "{Char(key)}") == page and place_in(app) == place
+  }
+
+  expect press(edit session, edit app, "{left}{right}{right}\t") == page and place_in(app) == place
+  expect press(edit session, edit app, "?c")[0].contains("How to play")
+  expect press(edit session, edit app, " ") == page
+  for key in ["c", "C", " ", "\r"] {
+    expect press(edit session, edit app, key) == before
+    expect press(edit session, edit app, "c") == page
+  }
+
+  session.send_event(escape)
+  expect press(edit session, edit app, "") == before
+  _ = press(edit session, edit app, "cq")
+  expect session.has_quit()
 }
