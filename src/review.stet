@@ -130,18 +130,32 @@ pub fn list_alternatives(past: [Round], scene: Scene) -> List<Alternative> {
   })
 }
 
-pub data Review { rounds: List<RoundReview>, habit: Habit, guess: Habit, likeliest: List<Habit> }
+// For each round, whether the player asked the coach before choosing.
+pub type Coached = [Bool; round_count]
+
+pub const uncoached: Coached = [false; round_count]
+
+// What a coached round adds to the total that decides the letter. It isn't paid in coins.
+pub const coach_price = 10
+
+pub data Review {
+  rounds: List<RoundReview>,
+  habit: Habit,
+  guess: Habit,
+  likeliest: List<Habit>,
+  coached: Coached = uncoached,
+}
 
 pub spec fn Review.is_of(self, played: [Round]) -> Bool {
   opaque
   @rounds.size == played.size and every at, each in @rounds { each.is_of(played, at) }
 }
 
-pub fn Review.new(record: Record) -> Review {
+pub fn Review.new(record: Record, coached: Coached = uncoached) -> Review {
   require record.rounds.size <= round_count
   claim never panics
   claim result.is_of(record.rounds)
-  claim result.habit == record.habit and result.guess == record.guess
+  claim result.habit == record.habit and result.guess == record.guess and result.coached == coached
 
   // A guess is sound exactly when no habit was likelier.
   claim result.is_guess_sound() == Habit.all.all(other => {
@@ -156,6 +170,7 @@ pub fn Review.new(record: Record) -> Review {
     likeliest: Habit.all.filter(
       host => chances.all(other => chances[Int(host)].is_at_least(other))
     ),
+    coached,
   }
 }
 
@@ -168,11 +183,17 @@ pub fn Review.chosen_worth(self) -> Coins { @rounds.sum(each => each.chosen_wort
 pub fn Review.best_worth(self) -> Coins { @rounds.sum(each => each.best_worth) }
 pub fn Review.given_up(self) -> Coins { @best_worth() - @chosen_worth() }
 pub fn Review.luck(self) -> Coins { @rounds.sum(each => each.luck()) }
+pub fn Review.coached_count(self) -> Int { @coached.count(is_coached => is_coached) }
+pub fn Review.coaching(self) -> Coins { Coins.units(100 * coach_price * @coached_count()) }
+
+// The total that decides the letter.
+pub fn Review.penalty(self) -> Coins { @given_up() + @coaching() }
 
 // The grade for a whole show's decisions.
 pub fn Review.letter(self) -> Str {
-  spec is_perfect = every each in @rounds { each.grade is :sound }
+  spec is_perfect = not @coached.has(true) and every each in @rounds { each.grade is :sound }
   spec lost = @rounds.sum(each => each.best_worth.units - each.chosen_worth.units)
+    + @coached.sum(is_coached => if is_coached { 10_00 } else { 0 })
   claim (result == "A+") == is_perfect
   claim if not is_perfect and lost >= 0 {
     result
@@ -187,10 +208,11 @@ pub fn Review.letter(self) -> Str {
       }
   }
 
-  if @sound_count() == @rounds.size { "A+" } else { letter_for(@given_up().units) }
+  if @sound_count() == @rounds.size and @coached_count() == 0 { return "A+" }
+  letter_for(@penalty().units)
 }
 
-table letter_for(hundredths_given_up: Int) -> Str {
+table letter_for(penalty_in_hundredths: Int) -> Str {
   0..=10_00     => "A"
   10_01..=30_00 => "B"
   30_01..=60_00 => "C"

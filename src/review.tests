@@ -1,3 +1,4 @@
+import arrays
 import ./samples
 
 const first_scene = samples.scene(4, [1, 2, 3])
@@ -42,12 +43,12 @@ test letter_for {
 }
 
 // The letter for a show whose two poor choices gave up these amounts.
-fn letter_after(first: Coins, second: Coins) -> Text {
+fn letter_after(first: Coins, second: Coins, coached: Coached = uncoached) -> Text {
   review = review_of([samples.round(first_scene, 4, :stay)])
   poor = review.rounds[0]
   rounds =
     [first, second].map(amount => RoundReview { ..poor, best_worth: poor.chosen_worth + amount })
-  Review { ..review, rounds }.letter()
+  Review { ..review, rounds, coached }.letter()
 }
 
 test letter_after {
@@ -57,6 +58,21 @@ test letter_after {
   10.01, 20 => "C"
   25, 35    => "C"
   25, 35.01 => "D"
+}
+
+test "each coached round adds 10 toward the letter, whose limits stay" {
+  twice = [false, true, false, false, false, true]
+  expect letter_after(5, 5, twice) == "B" and letter_after(5, 5.01, twice) == "C"
+  expect letter_after(20, 20, twice) == "C" and letter_after(20, 20.01, twice) == "D"
+}
+
+test "a show of sound choices loses its A+ to any coaching" {
+  record = Record { rounds: samples.near_miss(2), guess: :fair, habit: :fair }
+  letters = List.filled_by(7, count => {
+    "{Review(record, arrays.map([0, 1, 2, 3, 4, 5], at => at < count)).letter()}"
+  })
+
+  expect letters == ["A+", "A", "B", "B", "C", "C", "C"]
 }
 
 test "a choice that gave up less than 0.01 isn't sound, and costs the A+" {

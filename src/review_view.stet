@@ -70,6 +70,7 @@ const glossary: Text = """
 
 fn draw_summary(edit frame: Frame, review: Review) {
   draw_headline(edit frame, 2, "Decisions", review.letter(), decisions_words(review))
+  if review.coached_count() > 0 { draw_coaching(edit frame, review) }
   luck = "Your choices were worth {review.chosen_worth()} coins. You won {review.winnings()}."
   draw_headline(edit frame, 4, "Luck", signed(review.luck()), luck)
   draw_headline(edit frame, 6, "Habit", review.habit.title, "The host {review.habit.summary}.")
@@ -102,6 +103,17 @@ fn draw_summary(edit frame: Frame, review: Review) {
   frame.put(42, 16, "total", paint.strong)
   draw_amounts(edit frame, 16, totals, paint.strong)
   paint.put_lines(edit frame, 2, 18, glossary, paint.faint)
+}
+
+fn draw_coaching(edit frame: Frame, review: Review) {
+  rounds = review.coached_count().with_noun("round", "rounds")
+  words = "Coaching in {rounds} adds {review.coaching()}, for {review.penalty()} in all."
+  frame.put(22, 3, words, paint.plain)
+  for at, is_coached in review.coached {
+    if is_coached { frame.put(0, 10 + at, "*", paint.yours) }
+  }
+
+  frame.put(0, 16, "* coached", paint.yours)
 }
 
 fn draw_headline(edit frame: Frame, row: Int, topic: Str, outcome: Str, words: Str) {

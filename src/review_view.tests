@@ -1,6 +1,7 @@
 import big
 import ./habit { Habit }
 import ./model
+import ./review { Coached }
 import ./samples
 import ./show { Record }
 import ./wall { Round, doors }
@@ -114,7 +115,7 @@ fn check_round_pages(review: Review, rounds: [Round]) {
   }
 }
 
-fn check_summary(review: Review, rounds: [Round]) {
+fn check_summary(review: Review, rounds: [Round], coached: [Int] = []) {
   rows = page_rows(review, 0)
   var all_chosen = 0, all_best = 0, all_won = 0, misses = List<Str>()
   for at, round in rounds {
@@ -124,6 +125,7 @@ fn check_summary(review: Review, rounds: [Round]) {
     best = model.best_worth(past, scene).rounded(100)
     amounts = "{hundredths(chosen)} {hundredths(best)} {won} {model_signed(100 * won - chosen)}"
     expect rows[10 + at].ends_with(" {model_name(round.choice)} {rating} {amounts}")
+    expect rows[10 + at].starts_with(if coached.has(at) { "* {at + 1} " } else { "{at + 1} " })
 
     all_chosen += chosen
     all_best += best
@@ -132,17 +134,26 @@ fn check_summary(review: Review, rounds: [Round]) {
   }
 
   (worth, luck) = (hundredths(all_chosen), model_signed(100 * all_won - all_chosen))
-  expect rows[16] == "total {worth} {hundredths(all_best)} {all_won} {luck}"
+  legend = if coached.is_empty() { "" } else { "* coached " }
+  expect rows[16] == "{legend}total {worth} {hundredths(all_best)} {all_won} {luck}"
   expect rows[4] == "Luck {luck} Your choices were worth {worth} coins. You won {all_won}."
 
   expect rows[20].contains("Close: within 5 coins.")
 
   given_up = all_best - all_chosen
-  letter = ["A", "B", "C", "D"][[10, 30, 60].count(limit => given_up > 100 * limit)]
+  in_all = given_up + 10_00 * coached.size
+  expect rows[3] == match coached.size {
+    0 => ""
+    1 => "Coaching in 1 round adds 10.00, for {hundredths(in_all)} in all."
+    else =>
+      "Coaching in {coached.size} rounds adds {coached.size}0.00, for {hundredths(in_all)} in all."
+  }
+
+  letter = ["A", "B", "C", "D"][[10, 30, 60].count(limit => in_all > 100 * limit)]
   (sound, amount) = (6 - misses.size, model_shortfall(given_up, misses))
   expect rows[2]
     == if sound == 6 {
-      "Decisions A+ Every choice was sound."
+      "Decisions {if coached.is_empty() { "A+" } else { letter }} Every choice was sound."
     } else {
       "Decisions {letter} {sound} of 6 sound. You gave up {amount} coins of worth."
     }
@@ -181,6 +192,24 @@ fn check_pages(record: Record) {
 
 test "the review's pages agree with the model" (seed: Int, guess: Habit, truth: Habit) {
   check_pages(Record { rounds: samples.random_rounds(seed), guess, habit: truth })
+}
+
+test "coaching shows on the summary as the model says, and on no other page" (
+  seed: Int,
+  coached: Coached,
+) {
+  rounds = if each(true, false) {
+    samples.random_rounds(seed)
+  } else {
+    samples.near_miss(each(2, 6))
+  }
+
+  record = Record { rounds, guess: :fair, habit: :fair }
+  (review, usual) = (Review(record, coached), Review(record))
+  check_summary(review, rounds, [0, 1, 2, 3, 4, 5].filter(at => coached[at]))
+  for page in 1..=last_page {
+    expect page_frame(review, page).runs() == page_frame(usual, page).runs()
+  }
 }
 
 test "the pages agree with the model when one round comes up six times" {
