@@ -5,7 +5,7 @@ import random
 import ./cast { Host }
 import ./coach { Lesson }
 import ./habit { Habit }
-import ./review { Review }
+import ./review { Coached, Review, uncoached }
 import ./show { Show, round_count }
 import ./wall { Choice, Door, Round, Scene }
 
@@ -46,6 +46,7 @@ pub type App {
   hosts_met: Size = 0,
   pub readonly show: Show,
   pub readonly stage: Stage = :marking,
+  pub readonly coached: Coached = uncoached,
   // The door that the player has just tried to switch to, and couldn't.
   pub readonly refused: Door? = none,
   // How much of each door that has just been opened is still covered.
@@ -84,6 +85,7 @@ pub spec fn App.looks_like(self, other: App) -> Bool {
     and @show.rounds == other.show.rounds
     and @show.scene == other.show.scene
     and @stage == other.stage
+    and @coached == other.coached
     and @refused == other.refused
     and @shutter_rows == other.shutter_rows
     and @page == other.page
@@ -210,7 +212,7 @@ fn App.confirm_guess(edit self) {
 
   :guessing(some(host)) = @stage else return
   record = @show.finish(host)
-  review = Review(record)
+  review = Review(record, @coached)
   prove review.is_of(@show.rounds)
   @stage = :reviewing(review)
 }
@@ -224,12 +226,14 @@ fn App.meet_next_host(edit self) {
   if @stage is not :reviewing(_) { return }
   @show = Show.new(edit @rng)
   @hosts_met += 1
+  @coached = uncoached
   @page = 0
   @stage = :marking
 }
 
 fn App.ask_coach(edit self) {
-  if @lesson_on_offer() is some(lesson) { @lesson = lesson }
+  @lesson = @lesson_on_offer() else return
+  if @stage is :choosing(_) { @coached[@show.rounds.size] = true }
 }
 
 fn App.leave_coach(edit self) { @lesson = none }
@@ -238,9 +242,10 @@ fn App.leave_coach(edit self) { @lesson = none }
 pub fn App.lesson_on_offer(self) -> Lesson? {
   rounds = @show.rounds
   match @stage {
+    :choosing(scene) => coach.for_round(rounds, scene)
     :reviewing(_) if @page == 0 or @page == last_page => coach.for_show(rounds)
     :reviewing(_) => coach.for_round(rounds[..@page - 1], rounds[@page - 1].scene)
-    :marking | :choosing(_) | :revealing(_) | :guessing(_) => none
+    :marking | :revealing(_) | :guessing(_) => none
   }
 }
 

@@ -31,11 +31,13 @@ pub fn title_bar(edit frame: Frame, status: Str) {
   put_right(edit frame, columns - 2, 0, status, style)
 }
 
-// Lists keys, each with what it does, on the bottom row.
+// Lists keys, each with what it does, on the bottom row. They close up if they need the room.
 pub fn key_bar(edit frame: Frame, keys: [(Text, Text)]) {
+  labels = keys.map(((key, action)) => " {key}  {action}")
+  gap = if 1 + labels.join("  ").char_count() <= columns { "  " } else { " " }
   frame.put(1, rows - 1, "", plain)
   for (key, action) in keys {
     frame.append(" {key} ", Style { bold: true, reverse: true })
-    frame.append(" {action}  ", plain)
+    frame.append(" {action}{gap}", plain)
   }
 }

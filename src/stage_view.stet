@@ -5,6 +5,7 @@ import ./cast { Character, Host }
 import ./doors_view
 import ./notes_view
 import ./paint
+import ./review { coach_price }
 import ./show { round_count }
 import ./wall { Door, Round, Scene, doors, prize_coins }
 
@@ -81,14 +82,20 @@ fn outcome(round: Round, character: Character) -> Text {
 fn keys(app: App) -> List<(Text, Text)> {
   match app.stage {
     :marking => [("1-6", "mark a door")]
-    :choosing(scene) => {
-      var listed: List<(Text, Text)> = [("s", "stay")]
-      targets = doors.filter(door => scene.allows(:switch(door))).map(door => "{door}")
-      if not targets.is_empty() { listed.push((targets.join(" or "), "switch")) }
-      listed + [("t", "take {scene.payment} coins")]
-    }
+    :choosing(scene) => choice_keys(scene, is_coached: app.coached[app.show.rounds.size])
     :revealing(_) => [("Space", "go on")]
     :guessing(some(picked)) => [("1-7", "pick a habit"), ("y", "name {picked.title}")]
     :guessing(none) | :reviewing(_) => [("1-7", "pick a habit")]
   }
+}
+
+fn choice_keys(scene: Scene, is_coached: Bool) -> List<(Text, Text)> {
+  var listed: List<(Text, Text)> = [("s", "stay")]
+  targets = doors.filter(door => scene.allows(:switch(door))).map(door => "{door}")
+  if not targets.is_empty() { listed.push((targets.join(" or "), "switch")) }
+
+  // A line with both a switch and the coach's price has no room for the word "coins".
+  unit = if targets.is_empty() or is_coached { " coins" } else { "" }
+  price: Text = if is_coached { "" } else { " (costs {coach_price})" }
+  listed + [("t", "take {scene.payment}{unit}"), ("c", "coach{price}")]
 }

@@ -231,6 +231,7 @@ test "every capital does just what its small letter does, on every screen" {
     " ",
     " 3",
     " 3?",
+    " 3c",
     " 3s",
     guessing,
     picked,
@@ -478,7 +479,8 @@ fn place_in(app: App) -> (Stage, Page, Door?) { (app.stage, app.page, app.refuse
 const escape: tui.Event = :key(:escape, :plain)
 
 test "the coach's page takes only its own keys, and goes back to just where it was opened" {
-  start: Text = each("{best_rounds(6)}5y", "{best_rounds(6)}5y4", "{best_rounds(6)}5y6 ")
+  start: Text =
+    each("3cc", "3cc4", "{best_rounds(6)}5y", "{best_rounds(6)}5y4", "{best_rounds(6)}5y6 ")
   var app = App.new(7), session = ui.Session.new((80, 24))
   before = press(edit session, edit app, " {start}")
   page = press(edit session, edit app, "c")
@@ -502,4 +504,121 @@ test "the coach's page takes only its own keys, and goes back to just where it w
   expect press(edit session, edit app, "") == before
   _ = press(edit session, edit app, "cq")
   expect session.has_quit()
+}
+
+fn key_line(text: Str) -> Text { text.lines()[23].trim() }
+
+test "while the host waits, c opens the coach's page for that round" {
+  expect key_line(screen_after("3", seed: 7))
+    == "s  stay  1 or 2  switch  t  take 40  c  coach (costs 10)  ?  rules  q  quit"
+
+  text = screen_after("3c", seed: 7)
+  expect text.lines()[0].ends_with("Coach: round 1")
+  expect coach_view.table_rows(text.lines()) == [
+    "Habit door 1 door 2 door 3 chance",
+    "Fair 1/4 1/4 1/10 11%",
+    "Lefty 1/12 1/12 1/30 4%",
+    "Righty 3/4 3/4 7/10 41%",
+    "Lazy 1/12 1/12 1/30 4%",
+    "Nervous 3/4 3/4 1/30 29%",
+    "Tempter 1/20 1/20 2/25 3%",
+    "Angel 1/5 1/5 1/50 8%",
+    "Likeliest: Righty",
+  ]
+  expect coach_view.choice_rows(text.lines())
+    == ["stay 18.75", "switch to 1 40.63 best", "switch to 2 40.63 best", "payment 40.00"]
+}
+
+test "the round waits behind the coach's page, and then asking again is free" {
+  keys = "3cst1yn{right}"
+  page = screen_after("3c", seed: 7)
+  expect screen_after(keys, seed: 7) == page
+  expect screen_after("{keys}?", seed: 7).contains("How to play")
+  expect screen_after("{keys}? ", seed: 7) == page
+
+  (back, before) = (screen_after("{keys}?  ", seed: 7), screen_after("3", seed: 7))
+  expect back.lines()[..23] == before.lines()[..23]
+  expect back.contains("Round 1 of 6   Coins 0") and doors_with(back.lines()[8], "MARKED") == [3]
+  expect key_line(back)
+    == "s  stay   1 or 2  switch   t  take 40 coins   c  coach   ?  rules   q  quit"
+  expect screen_after("3cc1 3", seed: 7).contains("c  coach (costs 10)")
+}
+
+test "the fourth round's page is the same when it's played as in the review" {
+  expect screen_after("{best_rounds(3)}3C", seed: 7) == best_review("4c")
+}
+
+// The rounds that the summary marks as coached.
+fn starred(summary: Str) -> List<Int> {
+  [1, 2, 3, 4, 5, 6].filter(round => summary.lines()[9 + round].starts_with("*"))
+}
+
+test "asking costs the letter 10 a round, however often, and costs nothing else" {
+  (coached, letter, words): (List<Int>, Str, Str) = each(
+    ([1], "A", "1 round adds 10.00, for 10.00"),
+    ([1, 3, 6], "B", "3 rounds adds 30.00, for 30.00"),
+    ([2, 3, 4, 5], "C", "4 rounds adds 40.00, for 40.00"),
+    ([1, 2, 3, 4, 5, 6], "C", "6 rounds adds 60.00, for 60.00"),
+  )
+  text = screen_after("{best_rounds(6, coached, each("cc", "cccc"))}5y", seed: 7)
+  expect text.contains("Decisions  {letter}        Every choice was sound.")
+  expect text.contains("Coaching in {words} in all.") and starred(text) == coached
+  expect text.contains("Luck       +4.97 ") and text.contains("You won 300.")
+}
+
+test "the price is added to the worth given up" {
+  text = screen_after("3cct 31 34 31 34 31 5y", seed: 7)
+  expect text.contains("Decisions  B        5 of 6 sound. You gave up 0.63 coins of worth.")
+  expect text.contains("Coaching in 1 round adds 10.00, for 10.63 in all.")
+  expect text.lines()[10].contains("payment      close")
+}
+
+test "before a mark, after a choice, at the guess and during the rules, c does nothing" {
+  var app = App.new(7), session = ui.Session.new((80, 24))
+  keys = best_choices.map(choice => "3?? {choice} ").join("")
+  for key in " {keys}5y".chars {
+    if app.shows_help or app.stage is not :choosing(_) {
+      before = press(edit session, edit app, "")
+      expect press(edit session, edit app, "c") == before and not before[23].contains("coach")
+    }
+
+    _ = press(edit session, edit app, "{key}")
+  }
+
+  summary = render(edit session, edit app)
+  expect summary == best_review("") and summary.contains("Decisions  A+ ")
+  expect not summary.contains("Coaching") and not summary.contains("*")
+}
+
+test "in a terminal that's too small, c neither opens the coach's page nor closes it" {
+  start = each("3", "3c")
+  var app = App.new(7), session = ui.Session.new((80, 24))
+  _ = press(edit session, edit app, " {start}")
+  session.resize(each((79, 24), (80, 23)))
+  expect press(edit session, edit app, "c")[0].contains("at least 80 by 24")
+  session.resize((80, 24))
+  expect render(edit session, edit app) == screen_after(start, seed: 7)
+}
+
+test "the next host starts with no coached round, and the coach can rule habits out" {
+  keys = "{best_rounds(6, [1], "cccc")}5yn3"
+  text = screen_after(keys, seed: 7)
+  expect text == best_review("n3")
+    and text.contains("Baron Sable")
+    and text.contains("No switching")
+  expect key_line(text) == "s  stay   t  take 40 coins   c  coach (costs 10)   ?  rules   q  quit"
+
+  page = screen_after("{keys}c", seed: 7)
+  expect coach_view.table_rows(page.lines()) == [
+    "Habit door 1 door 3 door 6 chance",
+    "Fair 0 0 0 0%",
+    "Lefty 0 0 0 0%",
+    "Righty 0 0 0 0%",
+    "Lazy 0 0 0 0%",
+    "Nervous 0 0 0 0%",
+    "Tempter 1/5 1/50 1/5 70%",
+    "Angel 1/20 2/25 1/20 30%",
+    "Likeliest: Tempter",
+  ]
+  expect coach_view.choice_rows(page.lines()) == ["stay 16.67", "payment 40.00 best"]
 }
