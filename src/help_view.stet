@@ -2,6 +2,7 @@
 import extra/tui { Frame }
 import ./habit { Habit, favors_odds, mostly_odds, otherwise_odds }
 import ./paint
+import ./review { coach_price }
 import ./wall { prize_coins }
 
 const how_to_play: Text = """
@@ -22,6 +23,11 @@ const grading = """
   have known. A sound choice that lost is still sound.
   """
 
+const coaching: Text = """
+  Before you choose, c asks a coach. Each coached round costs {coach_price} toward your
+  letter and rules out an A+, but takes no coins. In the review, c is free.
+  """
+
 pub fn draw(edit frame: Frame) {
   paint.title_bar(edit frame, "How to play")
   paint.put_lines(edit frame, 2, 2, how_to_play, paint.plain)
@@ -31,7 +37,8 @@ pub fn draw(edit frame: Frame) {
     frame.append(host.summary, paint.plain)
   }
 
-  paint.put_lines(edit frame, 2, 15, small_print, paint.plain)
-  paint.put_lines(edit frame, 2, 20, grading, paint.strong)
+  paint.put_lines(edit frame, 2, 14, small_print, paint.plain)
+  paint.put_lines(edit frame, 2, 19, grading, paint.strong)
+  paint.put_lines(edit frame, 2, 21, coaching, paint.plain)
   paint.key_bar(edit frame, [("Space", "play"), ("q", "quit")])
 }

@@ -2,7 +2,9 @@
 import ./fraction { Fraction }
 import ./habit { Dice }
 import ./notes_view
+import ./review { Review }
 import ./samples
+import ./show { Record }
 import ./wall { Door, Opening, doors }
 
 fn drawn_text(paint_on: fn(edit Frame)) -> Text {
@@ -100,6 +102,19 @@ test "the help counts the doors, the coins, the habits and the rounds of a real 
 test "the help and the legend list every habit whole" {
   for host in Habit.all {
     for text in [help(), legend()] { expect text.contains("{host.title} {host.summary}") }
+  }
+}
+
+test "the help gives the price that a coached round really has" {
+  record = Record { rounds: samples.near_miss(2), guess: :fair, habit: :fair }
+  price = Review(record, [true, false, false, false, false, false]).penalty()
+  expect help()
+    .contains("Each coached round costs {price.text().without_trailing_zeros()} toward your letter")
+}
+
+test "no paragraph of the help is cut off or drawn over" {
+  for paragraph in [how_to_play, small_print, "{grading}", coaching] {
+    expect help().contains(paragraph.replace("\n", " "))
   }
 }
 
