@@ -79,7 +79,7 @@ test "a round looks the same until the choice, wherever the prize is" (seed: Int
   var rng = random.new(seed)
   rounds = samples.random_rounds(seed)
   (past, round) = (rounds[..at], rounds[at])
-  keys = past.map(each => keys_for(each)).join("") + keys_before_choosing(round)
+  keys = past.map(each => keys_for(each)).join("") + keys_before_choosing(round) + "c?  "
   for prize in doors.filter(door => not round.scene.opened.has(door)) {
     twins = Habit.all.filter_map(host => show.lookalike(host, past, (round.scene, prize), seed))
     twin = rng.choice(twins) else panic("Tempter can do anything")
@@ -158,4 +158,25 @@ test "no key gives the habit away while one is picked" (seed: Int, picked: Habit
   twins = others.filter_map(host => show.lookalike(host, rounds, none, seed))
   twin = rng.choice(twins) else panic("Tempter and Angel can do anything")
   check_every_key(game_after(seed, real_show(seed), actions), game_after(seed, twin, actions))
+}
+
+test "a round's coach's page is the same in the review, whatever the secrets and the choice" (
+  seed: Int,
+  at: RoundIndex,
+) {
+  set_time_limit(120s)
+
+  var rng = random.new(seed)
+  rounds = samples.random_rounds(seed)
+  (past, scene) = (rounds[..at], rounds[at].scene)
+  reviewed = actions_for(rounds) + [:pick_habit(:fair), :confirm_guess, :turn_to(at + 1)]
+  var later = Game { app: game_after(seed, real_show(seed), reviewed) }
+  page = later.press("c")
+
+  for prize in scene.shut_doors() {
+    twins = Habit.all.filter_map(host => show.lookalike(host, past, (scene, prize), seed))
+    twin = rng.choice(twins) else panic("Tempter can do anything")
+    var during = Game { app: game_after(seed, twin, actions_for(rounds)[..3 * at + 1]) }
+    expect during.press("c") == page
+  }
 }

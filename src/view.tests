@@ -622,3 +622,32 @@ test "the next host starts with no coached round, and the coach can rule habits 
   ]
   expect coach_view.choice_rows(page.lines()) == ["stay 16.67", "payment 40.00 best"]
 }
+
+test "asking at any moment changes only the price, in this show and the next" (seed: Int) {
+  set_time_limit(120s)
+
+  var rng = random.new(seed)
+  var asker = App.new(seed), loner = App.new(seed)
+  var session = ui.Session.new((80, 24)), other = ui.Session.new((80, 24))
+  expect press(edit session, edit asker, " ") == press(edit other, edit loner, " ")
+  for _ in 0..2 {
+    var coached = List<Int>()
+    keys = List.filled_by(6, _ => "{1 + rng.below(6)}{["s", "t"][rng.below(2)]} ").join("")
+    for at, key in "{keys}1y".char_list() {
+      for _ in 0..rng.below(3) {
+        if not press(edit session, edit asker, "c")[0].contains("Coach: ") { continue }
+        _ = press(edit session, edit asker, "c")
+        _ = coached.push_unique(at / 3 + 1)
+      }
+
+      rows = press(edit session, edit asker, "{key}")
+      usual = press(edit other, edit loner, "{key}")
+      if key != 'y' { expect rows == usual }
+    }
+
+    :reviewing(review) = asker.stage else panic("the guess was made")
+    expect loner.stage == :reviewing(Review { ..review, coached: [false; 6] })
+    expect starred(render(edit session, edit asker)) == coached
+    expect press(edit session, edit asker, "cc3ccn") == press(edit other, edit loner, "n")
+  }
+}

@@ -29,11 +29,17 @@ fn main() {
   wait_for(terminal, edit screen, "How to play")
   terminal.add(" ".bytes)
 
-  // Twenty whole shows, with every page of each review.
+  // Twenty whole shows, with every page of each review, and the coach's page for each of them.
   for _ in 0..20 {
     for round in 1..=6 {
       wait_for(terminal, edit screen, "Round {round} of 6")
-      terminal.add("{round}t".bytes)
+      terminal.add("{round}c".bytes)
+      wait_for(terminal, edit screen, "Coach: round {round}")
+
+      // Escape arrives alone, so it has to be told from the start of an arrow key.
+      terminal.add(if round == 1 { "\x1b" } else { "c" })
+      wait_for(terminal, edit screen, "MARKED")
+      terminal.add("t".bytes)
       wait_for(terminal, edit screen, "Here are your")
       terminal.add(" ".bytes)
     }
@@ -42,7 +48,12 @@ fn main() {
     terminal.add("1".bytes)
     wait_for(terminal, edit screen, "y  name Fair")
     terminal.add("y".bytes)
+    wait_for(terminal, edit screen, "Coaching in 6 rounds adds 60.00")
     for page in 1..=8 {
+      wait_for(terminal, edit screen, "Page {page} of 8")
+      terminal.add("c".bytes)
+      wait_for(terminal, edit screen, "Likeliest: ")
+      terminal.add("\r".bytes)
       wait_for(terminal, edit screen, "Page {page} of 8")
       terminal.add(if page < 8 { " " } else { "n" })
     }
