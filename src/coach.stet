@@ -1,14 +1,27 @@
 // What the coach says. It's given only what the player had seen.
 import ./fraction { Fraction }
+import ./grade
 import ./habit { Habit }
 import ./odds
 import ./review { Alternative }
 import ./show { round_count }
-import ./wall { Round, Scene }
+import ./wall { Door, Round, Scene }
 
 // How often one habit would do what the host did in each finished round, and in this one with the
 // prize behind each shut door. `chance` is what all the rows together make of that habit.
 pub data Row { habit: Habit, by_round: List<Fraction>, by_door: List<Fraction>, chance: Fraction }
+
+// Each cell is the share of the 300 rolls that make this habit do what was seen.
+spec fn Row.has_rounds(self, past: [Round]) -> Bool {
+  @by_round.size == past.size and every at, round in past {
+    @by_round[at].equals(@habit.ways(round.scene, round.prize), 300)
+  }
+}
+
+spec fn Row.has_doors(self, scene: Scene) -> Bool {
+  @by_door.size == scene.shut_doors().size
+    and every at, door in scene.shut_doors() { @by_door[at].equals(@habit.ways(scene, door), 300) }
+}
 
 // One page of advice. If it's about a whole show, it has no scene, no doors and no choices.
 pub data Lesson {
@@ -20,6 +33,15 @@ pub data Lesson {
 
 pub fn for_round(past: [Round], scene: Scene) -> Lesson {
   require past.size < round_count
+  claim never panics
+  claim result.past == past and result.scene == scene
+  claim review.lists_choices(result.alternatives, past, scene)
+  claim result.rows.size == Habit.all.size and every at, row in result.rows {
+    row.habit == Habit.all[at]
+      and row.has_rounds(past)
+      and row.has_doors(scene)
+      and row.chance == odds.of_habit_when_choosing(row.habit, past, scene)
+  }
 
   rows = Habit.all.map(host => Row {
     habit: host,
@@ -33,6 +55,14 @@ pub fn for_round(past: [Round], scene: Scene) -> Lesson {
 
 pub fn for_show(past: [Round]) -> Lesson {
   require past.size <= round_count
+  claim never panics
+  claim result.past == past and result.scene is none and result.alternatives.is_empty()
+  claim result.rows.size == Habit.all.size and every at, row in result.rows {
+    row.habit == Habit.all[at]
+      and row.has_rounds(past)
+      and row.by_door.is_empty()
+      and row.chance == odds.of_habit(row.habit, past)
+  }
 
   rows = Habit.all.map(host => Row {
     habit: host,
@@ -49,7 +79,25 @@ fn round_cells(host: Habit, past: [Round]) -> List<Fraction> {
 }
 
 pub fn Lesson.likeliest(self) -> List<Habit> {
+  claim every host: Habit {
+    result.has(host) == any row in @rows {
+      row.habit == host and every other in @rows { row.chance.is_at_least(other.chance) }
+    }
+  }
+
   @rows
     .filter(row => @rows.all(other => row.chance.is_at_least(other.chance)))
     .map(row => row.habit)
+}
+
+// Whatever the player goes on to choose, the coach listed it, and marked it best exactly if it's
+// graded sound.
+pub proof fn advice_is_the_grade(rounds: [Round], at: Size) {
+  require at < rounds.size and at < round_count
+
+  spec listed = for_round(rounds[..at], rounds[at].scene).alternatives
+  claim any each in listed { each.choice == rounds[at].choice }
+  claim every each in listed {
+    if each.choice == rounds[at].choice { each.is_best == (grade.judge(rounds, at) is :sound) }
+  }
 }

@@ -34,7 +34,7 @@ pub fn RoundReview.luck(self) -> Coins { Coins.units(100 * @round.winnings()) - 
 
 // Whether these are the choices that were on offer, each with its own chance and worth, and marked
 // as best exactly when none of them is worth more.
-spec fn lists_choices(listed: [Alternative], past: [Round], scene: Scene) -> Bool {
+pub spec fn lists_choices(listed: [Alternative], past: [Round], scene: Scene) -> Bool {
   past.size < round_count and listed.size == scene.choices().size and every at, each in listed {
     each.choice == scene.choices()[at]
       and each.worth == grade.worth(each.choice, past, scene)

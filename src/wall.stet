@@ -23,7 +23,11 @@ pub fn Opening.has(self, door: Door) -> Bool {
 pub data Scene { marked: Door, opened: Opening, offers_switch: Bool, payment: Payment }
   where not opened.has(marked)
 
-pub fn Scene.shut_doors(self) -> List<Door> { doors.filter(door => not @opened.has(door)) }
+pub fn Scene.shut_doors(self) -> List<Door> {
+  claim every door: Door { result.has(door) != @opened.has(door) }
+
+  doors.filter(door => not @opened.has(door))
+}
 
 pub type Choice = stay | switch(Door) | take_payment
 
