@@ -67,6 +67,8 @@ pub type App {
   }
   // The review, which names the habit, comes only after the guess.
   claim (@stage is :reviewing(_)) == (@show.guess is not none)
+  // The review charges for just the rounds that were coached.
+  claim if @stage is :reviewing(review) { review.coached == @coached }
   claim every method { (old self).may_become(self) }
 
 // The show and its host stay until the review, and then only a fresh show can take their place.
@@ -94,6 +96,8 @@ pub spec fn App.looks_like(self, other: App) -> Bool {
 }
 
 pub fn App.new(seed: i128) -> App {
+  claim not result.coached.has(true) and result.lesson is none
+
   var rng = random.new(seed)
   show = Show.new(edit rng)
   first_host = rng.below(cast.pairings)
@@ -138,6 +142,28 @@ pub fn App.act(edit self, action: Action) {
   // Until the player confirms it, no action spends the guess or leaves its screen.
   claim if old @stage is :guessing(_) and action is not :confirm_guess {
     @stage is :guessing(_) and @show.guess is none
+  }
+
+  // A round is coached just by asking while its host waits, and stays so until the next host.
+  claim every at in 0..round_count {
+    @coached[at] == match (old @stage, action) {
+      (:choosing(_), :ask_coach) => (old @coached)[at] or at == @show.rounds.size
+      (:reviewing(_), :meet_next_host) => false
+      else => (old @coached)[at]
+    }
+  }
+
+  // Only asking opens the coach's page, and only while the host waits or in the review.
+  claim match (old @stage, action) {
+    (:choosing(_) | :reviewing(_), :ask_coach) =>
+      @lesson is not none and @lesson == (old self).lesson_on_offer()
+    (_, :leave_coach) => @lesson is none
+    else => @lesson == old @lesson
+  }
+
+  // Asking and leaving touch nothing else, not even the draws to come.
+  claim if action is :ask_coach | :leave_coach {
+    identical(self, App { ..old self, coached: @coached, lesson: @lesson })
   }
 
   match action {
@@ -240,6 +266,12 @@ fn App.leave_coach(edit self) { @lesson = none }
 
 // The page that the coach would open just now, if any.
 pub fn App.lesson_on_offer(self) -> Lesson? {
+  claim never panics
+  claim if @stage is :choosing(scene) { result == coach.for_round(@show.rounds, scene) }
+  claim if @stage is :reviewing(_) and not 1 <= @page <= round_count {
+    result == coach.for_show(@show.rounds)
+  }
+
   rounds = @show.rounds
   match @stage {
     :choosing(scene) => coach.for_round(rounds, scene)

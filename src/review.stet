@@ -151,6 +151,14 @@ pub spec fn Review.is_of(self, played: [Round]) -> Bool {
   @rounds.size == played.size and every at, each in @rounds { each.is_of(played, at) }
 }
 
+// Whether two reviews differ only in which rounds were coached.
+pub spec fn Review.is_like(self, other: Review) -> Bool {
+  @rounds == other.rounds
+    and @habit == other.habit
+    and @guess == other.guess
+    and @likeliest == other.likeliest
+}
+
 pub fn Review.new(record: Record, coached: Coached = uncoached) -> Review {
   require record.rounds.size <= round_count
   claim never panics

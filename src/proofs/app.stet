@@ -38,3 +38,39 @@ pub fn pick_keeps_secrets(edit one: App, edit other: App, host: Habit) -> ProofO
   other.act(:pick_habit(host))
   proof_only(one.looks_like(other))
 }
+
+// In the review, a round's coach's page is the one that was on offer before its choice, in any game
+// that had shown the player the same by then.
+pub proof fn lesson_is_unchanged(during: App, later: App) {
+  require during.stage is :choosing(_) and later.stage is :reviewing(_)
+  require during.show.rounds.is_prefix_of(later.show.rounds)
+  require during.show.scene == later.show.rounds[during.show.rounds.size].scene
+  require later.page == during.round_number()
+  claim during.lesson_on_offer() == later.lesson_on_offer()
+}
+
+// Whether two games differ only in what was asked of the coach.
+spec fn App.plays_like(self, other: App) -> Bool {
+  identical(@rng, other.rng)
+    and @first_host == other.first_host
+    and @hosts_met == other.hosts_met
+    and identical(@show, other.show)
+    and @refused == other.refused
+    and @shutter_rows == other.shutter_rows
+    and @page == other.page
+    and @shows_help == other.shows_help
+    and match (@stage, other.stage) {
+      (:reviewing(a), :reviewing(b)) => a.is_like(b)
+      else => @stage == other.stage
+    }
+}
+
+// Having asked never comes back later as another host, deal, win, worth, grade or guess.
+pub fn coaching_changes_no_play(edit one: App, edit other: App, action: Action) -> ProofOnly<Bool> {
+  proved require one.plays_like(other)
+  claim result
+
+  one.act(action)
+  other.act(action)
+  proof_only(one.plays_like(other))
+}
