@@ -8,6 +8,11 @@ secret habit from a list of seven, so what they open and offer is a clue. After 
 the habit, and a review shows what you could have inferred and what each choice was worth, with the
 odds as exact fractions.
 
+A coach shows how to read the clues: how often each habit would do just what the host did, the
+chances that follow, and what each choice is worth. Each round in which you ask before choosing adds
+10 to the total that decides your letter, and rules out an A+, but takes no coins. In the review the
+coach is free, for any round or for the whole show.
+
     stet build
     tmp/main            # needs a terminal of at least 80 by 24
     tmp/main --seed 1   # the same hosts and prizes each time
@@ -16,6 +21,7 @@ odds as exact fractions.
 |-|-|
 | 1 to 6 | Marks a door, switches to one, or opens that round in the review |
 | s, t | Stays, or takes the payment |
+| c | Opens the coach's page, before you choose or in the review. c, Space, Enter or Escape goes back |
 | Space or Enter | Goes on |
 | 1 to 7 | Picks a habit, after the last round |
 | y | Names the picked habit as your one guess, and opens the review |
@@ -53,10 +59,26 @@ A capital does the same as its small letter.
   worths, odds and "best" marks are those of the rounds that you played. Each worth is rounded to
   the nearest hundredth, and that never puts your choice above the best. What you gave up and the
   totals come from those rounded worths, so they can be off by up to 0.01 a round.
-- The letter follows from the grades and the rounded worth given up, and a guess is sound exactly
-  when no habit was likelier.
+- The letter follows from the grades, the rounded worth given up and 10 for each coached round. It's
+  A+ exactly when every choice was sound and no round was coached. A guess is sound exactly when no
+  habit was likelier.
 - Working out a review's odds, worths and grades never overflows or panics. Adding up its totals and
   drawing it are only tested.
+
+**The coach**
+- A round's advice is worked out from just the earlier rounds and what the host has done in this
+  one. It's the same during the round and in the review, whatever the prize, the habit and your
+  choice turn out to be.
+- Each cell is that habit's count of rolls out of 300, the chances and worths are the review's, and
+  the likeliest habits are just those that none beats. Every choice on offer is listed, and is marked
+  best exactly when it would be graded sound. Working out the table and the choices never panics.
+- Only asking opens the coach's page, and it does just while the host waits or in the review. Asking
+  while the host waits makes that round coached, and nothing else does. Each host starts with none,
+  and the review counts just those rounds, once each.
+- Asking changes nothing else. Two games that differ only in what was asked go on to the same hosts,
+  deals, winnings, worths, grades and guess.
+- Drawing the page is only tested. So is which keys ask and go back, and that the game waits behind
+  the page.
 
 **The secrets**
 - Two games that differ only in the habit, the deals and the draws to come have the same screen, in
@@ -85,6 +107,9 @@ claims of Stet's own libraries.
 - The keys. Every key that a round or the guess listens for is also typed into shows that differ
   only in their secrets, and the frames are compared, with their colors. Every capital is compared
   with its small letter on each kind of screen, including the one for a terminal that's too small.
+- That the coach's page tells the truth and fits. Its cells, chances, likeliest habits and worths are
+  compared with the model, and so is what the summary says of coaching. Doing as the page's words say
+  with its cells gives its chances and worths.
 - That the guess's screen keeps the sixth round's doors open, and shows which habit is picked.
 - That each sitting is a new game, unless you give a seed.
 
@@ -92,7 +117,7 @@ Other arithmetic is checked for overflow as the game runs.
 
 ## The code
 The rules are in src/wall.stet, habit.stet and show.stet, and only the last holds any secrets. The
-review is worked out in odds.stet, grade.stet and review.stet. app.stet tracks where the player is,
-view.stet reads the keys, and the files that end in _view.stet draw the screens. Claims stand beside
-the code that they're about, and the longer proofs are in src/proofs/. src/model.tests is the model,
-which mustn't call the code that it checks.
+review is worked out in odds.stet, grade.stet and review.stet, and the coach's advice in coach.stet.
+app.stet tracks where the player is, view.stet reads the keys, and the files that end in _view.stet
+draw the screens. Claims stand beside the code that they're about, and the longer proofs are in
+src/proofs/. src/model.tests is the model, which mustn't call the code that it checks.
