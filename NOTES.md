@@ -16,8 +16,8 @@ None.
 9. A capital does just what its small letter does.
 10. The coach knows only what I had seen. A round's page is the same during the round and in the
     review, wherever the prize is and whatever the habit.
-11. The coach's advice is what I'm graded by: a choice is marked best exactly when it would be graded
-    sound.
+11. The coach's advice is what I'm graded by: a choice is marked best exactly when it would be
+    graded sound.
 12. Each round in which I asked before choosing costs me 10 toward the letter, once, and asking
     changes nothing else.
 

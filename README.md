@@ -70,8 +70,9 @@ A capital does the same as its small letter.
   one. It's the same during the round and in the review, whatever the prize, the habit and your
   choice turn out to be.
 - Each cell is that habit's count of rolls out of 300, the chances and worths are the review's, and
-  the likeliest habits are just those that none beats. Every choice on offer is listed, and is marked
-  best exactly when it would be graded sound. Working out the table and the choices never panics.
+  the likeliest habits are just those that none beats. Every choice on offer is listed, and is
+  marked best exactly when it would be graded sound. Working out the table and the choices never
+  panics.
 - Only asking opens the coach's page, and it does just while the host waits or in the review. Asking
   while the host waits makes that round coached, and nothing else does. Each host starts with none,
   and the review counts just those rounds, once each.
@@ -107,9 +108,9 @@ claims of Stet's own libraries.
 - The keys. Every key that a round or the guess listens for is also typed into shows that differ
   only in their secrets, and the frames are compared, with their colors. Every capital is compared
   with its small letter on each kind of screen, including the one for a terminal that's too small.
-- That the coach's page tells the truth and fits. Its cells, chances, likeliest habits and worths are
-  compared with the model, and so is what the summary says of coaching. Doing as the page's words say
-  with its cells gives its chances and worths.
+- That the coach's page tells the truth and fits. Its cells, chances, likeliest habits and worths
+  are compared with the model, and so is what the summary says of coaching. Doing as the page's
+  words say with its cells gives its chances and worths.
 - That the guess's screen keeps the sixth round's doors open, and shows which habit is picked.
 - That each sitting is a new game, unless you give a seed.
 

@@ -1,4 +1,3 @@
-import arrays
 import ./samples
 
 const first_scene = samples.scene(4, [1, 2, 3])
@@ -69,7 +68,9 @@ test "each coached round adds 10 toward the letter, whose limits stay" {
 test "a show of sound choices loses its A+ to any coaching" {
   record = Record { rounds: samples.near_miss(2), guess: :fair, habit: :fair }
   letters = List.filled_by(7, count => {
-    "{Review(record, arrays.map([0, 1, 2, 3, 4, 5], at => at < count)).letter()}"
+    var coached = uncoached
+    for at in 0..count { coached[at] = true }
+    "{Review(record, coached).letter()}"
   })
 
   expect letters == ["A+", "A", "B", "B", "C", "C", "C"]
