@@ -1,7 +1,11 @@
 # Notes
 
 ## Open questions about the spec
-None.
+- Is it enough to flag out-of-character rounds in the review? The ticket asks for the flag "in the
+  notebook", but a flag depends on the real habit. In the notebook beside the doors it would give
+  that away before the guess (rule 6), and on the coach's pages it would be something that I hadn't
+  seen (rule 10). So those notebooks have none. That includes the coach's page for the whole show,
+  which stands at the moment of the guess, though it could have flags without spoiling anything.
 
 ## Rules that must always hold
 1. The prize never moves during a round, and I'm paid for what's really behind my door.
@@ -20,6 +24,9 @@ None.
     graded sound.
 12. Each round in which I asked before choosing costs me 10 toward the letter, once, and asking
     changes nothing else.
+13. No round is flagged in which the host followed their habit, and the summary counts every round
+    in which they didn't, whatever I guessed.
+14. A flag changes no odds, worth, grade, winnings or letter.
 
 ## Other rules that a player would notice
 - There are six doors, the host opens three, and a host stays for six rounds. The prize is 100
@@ -64,6 +71,16 @@ None.
   either.
 - A guess at the habit is sound if no habit was likelier. It wins no coins, and doesn't affect the
   letter.
+- A finished round is out of character if the host went against their real habit. Lefty, Righty,
+  Lazy and Nervous did if they opened a goat and left shut one that they like more, other than your
+  marked door. Either side of a tie is in character, and so is an opening that fit by chance.
+  Tempter did by offering a switch when your mark was wrong or withholding it when it was right, and
+  Angel the other way around. Fair never does.
+- On the summary and on its own page of the review, such a round's row has a ! straight after its
+  yes or no. Just the screens that show a flag say "! out of character". Nothing is flagged before
+  the guess, or on any of the coach's pages.
+- Under the guess, the summary says in how many rounds the host was out of character, or that they
+  never were.
 - Worths are shown rounded to hundredths of a coin, and totals and the letter use those amounts. A
   single choice's grade uses the exact fractions. So a miss can round to nothing: it's then shown as
   "under 0.01" (two together as "under 0.02", and so on), and still costs the A+. A costly miss that
