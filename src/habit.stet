@@ -1,7 +1,7 @@
 // The habits that a host can have: what a host does, and how likely each thing is.
 part proofs/habit
 
-import ./wall { Door, Opening, Scene, door_count }
+import ./wall { Door, Opening, Round, Scene, door_count }
 
 // Which goats a host likes to show.
 type Taste = no_preference | leftmost | rightmost | near_mark | far_from_prize
@@ -174,4 +174,15 @@ pub fn Habit.ways(self, scene: Scene, prize: Door) -> Int {
 
   offers = offer_hits(@offer, prize == scene.marked)
   ways_to_open * if scene.offers_switch { offers } else { offer_sides - offers }
+}
+
+// Whether a host with this habit went against it in this round. That goes by what they did and not
+// by their dice, so an opening that only happened to suit them is in character.
+pub fn Habit.is_broken_in(self, round: Round) -> Bool {
+  (scene, prize) = (round.scene, round.prize)
+  match @offer {
+    :always => not @taste.favorites(prize, scene.marked).has(scene.opened)
+    :mostly_when_right => scene.offers_switch != (prize == scene.marked)
+    :mostly_when_wrong => scene.offers_switch == (prize == scene.marked)
+  }
 }

@@ -1,5 +1,5 @@
-// A slow model of the odds and the grades, written from the words on the screens. It uses big
-// integers, and none of the code that it checks.
+// A slow model of the odds, the grades and the flags, written from the words of the rules. It uses
+// big integers, and none of the code that it checks.
 import big { Nat }
 import ./fraction { Fraction }
 import ./habit { Habit }
@@ -184,4 +184,24 @@ pub fn grade(choice: Choice, past: [Round], scene: Scene) -> Str {
   (best, chosen) = (best_worth(past, scene), worth(choice, past, scene))
   if best.is_over(chosen, margin: 5) { return "costly" }
   if best.is_over(chosen) { "close" } else { "sound" }
+}
+
+pub fn is_out_of_character(host: Habit, round: Round) -> Bool {
+  (scene, prize) = (round.scene, round.prize)
+  opened = doors.filter(door => scene.opened.has(door))
+  left_shut = doors.filter(door => not opened.has(door) and door != prize and door != scene.marked)
+  (offered, is_right) = (scene.offers_switch, prize == scene.marked)
+  match host {
+    :fair => false
+    :lefty => opened.any(goat => left_shut.any(other => other < goat))
+    :righty => opened.any(goat => left_shut.any(other => other > goat))
+    :lazy => opened.any(goat => {
+      left_shut.any(other => (other - scene.marked).abs() < (goat - scene.marked).abs())
+    })
+    :nervous => opened.any(goat => {
+      left_shut.any(other => (other - prize).abs() > (goat - prize).abs())
+    })
+    :tempter => (offered and not is_right) or (not offered and is_right)
+    :angel => (offered and is_right) or (not offered and not is_right)
+  }
 }
