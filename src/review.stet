@@ -185,6 +185,13 @@ pub fn Review.new(record: Record, coached: Coached = uncoached) -> Review {
 // A guess is graded like a choice: by the evidence, and not by whether it was right.
 pub fn Review.is_guess_sound(self) -> Bool { @likeliest.has(@guess) }
 
+// This takes the real habit, which is why only a review can flag a round.
+pub fn Review.is_out_of_character(self, round: Round) -> Bool { @habit.is_broken_in(round) }
+
+pub fn Review.out_of_character_count(self) -> Int {
+  @rounds.count(each => @is_out_of_character(each.round))
+}
+
 pub fn Review.sound_count(self) -> Int { @rounds.count(each => each.grade is :sound) }
 pub fn Review.winnings(self) -> Int { @rounds.sum(each => each.round.winnings()) }
 pub fn Review.chosen_worth(self) -> Coins { @rounds.sum(each => each.chosen_worth) }

@@ -7,7 +7,7 @@ import ./notes_view
 import ./odds
 import ./paint
 import ./review { Coins, Review, RoundReview, to_coins }
-import ./wall { Choice, prize_coins }
+import ./wall { Choice, Round, prize_coins }
 
 pub table grade_style(rating: Grade) -> Style {
   :sound  => Style { color: :green, bold: true }
@@ -46,7 +46,7 @@ pub fn draw(edit frame: Frame, review: Review, page: Page) {
     draw_habit_page(edit frame, review)
     "the habit"
   } else {
-    draw_round(edit frame, review.rounds[page - 1])
+    draw_round(edit frame, review, review.rounds[page - 1])
     "round {page}"
   }
 
@@ -59,6 +59,14 @@ pub fn draw(edit frame: Frame, review: Review, page: Page) {
     ("?", "rules"),
     ("q", "quit"),
   ])
+}
+
+const flag_legend = "! out of character"
+
+// A round's row of the notebook, with a flag if the host was out of character.
+fn draw_flagged_sketch(edit frame: Frame, column: Int, row: Int, review: Review, round: Round) {
+  notes_view.draw_sketch(edit frame, column, row, round.scene, round.prize)
+  if review.is_out_of_character(round) { frame.append("!", paint.gold) }
 }
 
 const glossary: Text = """
@@ -82,7 +90,7 @@ fn draw_summary(edit frame: Frame, review: Review) {
   for at, each in review.rounds {
     (row, round) = (10 + at, each.round)
     frame.put(2, row, "{at + 1}", paint.faint)
-    notes_view.draw_sketch(edit frame, 4, row, round.scene, round.prize)
+    draw_flagged_sketch(edit frame, 4, row, review, round)
     frame.put(29, row, choice_words(round.choice), paint.plain)
     frame.put(42, row, each.grade.name, grade_style(each.grade))
     amounts: [Text; 4] = [
@@ -93,6 +101,8 @@ fn draw_summary(edit frame: Frame, review: Review) {
     ]
     draw_amounts(edit frame, row, amounts, paint.plain)
   }
+
+  if review.out_of_character_count() > 0 { frame.put(11, 16, flag_legend, paint.gold) }
 
   totals: [Text; 4] = [
     "{review.chosen_worth()}",
@@ -144,10 +154,11 @@ fn guess_words(review: Review) -> Text {
   "You named {review.guess.title}: {verdict}"
 }
 
-fn draw_round(edit frame: Frame, each: RoundReview) {
+fn draw_round(edit frame: Frame, review: Review, each: RoundReview) {
   round = each.round
   notes_view.draw_sketch_heading(edit frame, 3, 2)
-  notes_view.draw_sketch(edit frame, 3, 3, round.scene, round.prize)
+  draw_flagged_sketch(edit frame, 3, 3, review, round)
+  if review.is_out_of_character(round) { frame.put(4, 4, flag_legend, paint.gold) }
   frame.put(31, 2, "Your choice was ", paint.plain)
   frame.append(each.grade.name, grade_style(each.grade))
   frame.append(", and won {round.winnings()} coins.", paint.plain)

@@ -92,9 +92,19 @@ fn model_habit_row(host: Habit, past: [Round], round: Round) -> Text {
   "{row} {model.of_habit(host, past + [round]).percent()}"
 }
 
-fn check_round_pages(review: Review, rounds: [Round]) {
-  for at, round in rounds {
-    (rows, past) = (page_rows(review, at + 1), rounds[..at])
+// How a round's row of the notebook ends.
+fn model_offer(host: Habit, round: Round) -> Text {
+  flag = if model.is_out_of_character(host, round) { "!" } else { "" }
+  "{if round.scene.offers_switch { "yes" } else { "no" }}{flag}"
+}
+
+fn check_round_pages(review: Review, record: Record) {
+  for at, round in record.rounds {
+    (rows, past) = (page_rows(review, at + 1), record.rounds[..at])
+    is_flagged = model.is_out_of_character(record.habit, round)
+    expect rows[3].contains(" {model_offer(record.habit, round)} ")
+    expect rows[4] == if is_flagged { "! out of character" } else { "" }
+
     rating = model.grade(round.choice, past, round.scene)
     expect rows[2].ends_with("Your choice was {rating}, and won {round.winnings()} coins.")
 
@@ -115,8 +125,8 @@ fn check_round_pages(review: Review, rounds: [Round]) {
   }
 }
 
-fn check_summary(review: Review, rounds: [Round], coached: [Int] = []) {
-  rows = page_rows(review, 0)
+fn check_summary(review: Review, record: Record, coached: [Int] = []) {
+  (rows, rounds) = (page_rows(review, 0), record.rounds)
   var all_chosen = 0, all_best = 0, all_won = 0, misses = List<Str>()
   for at, round in rounds {
     (past, scene, won) = (rounds[..at], round.scene, round.winnings())
@@ -124,7 +134,8 @@ fn check_summary(review: Review, rounds: [Round], coached: [Int] = []) {
     chosen = model.worth(round.choice, past, scene).rounded(100)
     best = model.best_worth(past, scene).rounded(100)
     amounts = "{hundredths(chosen)} {hundredths(best)} {won} {model_signed(100 * won - chosen)}"
-    expect rows[10 + at].ends_with(" {model_name(round.choice)} {rating} {amounts}")
+    offer = model_offer(record.habit, round)
+    expect rows[10 + at].ends_with(" {offer} {model_name(round.choice)} {rating} {amounts}")
     expect rows[10 + at].starts_with(if coached.has(at) { "* {at + 1} " } else { "{at + 1} " })
 
     all_chosen += chosen
@@ -134,7 +145,9 @@ fn check_summary(review: Review, rounds: [Round], coached: [Int] = []) {
   }
 
   (worth, luck) = (hundredths(all_chosen), model_signed(100 * all_won - all_chosen))
-  legend = if coached.is_empty() { "" } else { "* coached " }
+  flagged = rounds.count(round => model.is_out_of_character(record.habit, round))
+  var legend: Text = if coached.is_empty() { "" } else { "* coached " }
+  if flagged > 0 { legend += "! out of character " }
   expect rows[16] == "{legend}total {worth} {hundredths(all_best)} {all_won} {luck}"
   expect rows[4] == "Luck {luck} Your choices were worth {worth} coins. You won {all_won}."
 
@@ -161,6 +174,7 @@ fn check_summary(review: Review, rounds: [Round], coached: [Int] = []) {
 
 fn check_habit_page(review: Review, record: Record) {
   rows = page_rows(review, last_page)
+  expect not rows.any(row => row.contains("!"))
   expect rows[2].ends_with("Every habit began at {model.of_habit(:fair, []).in_lowest_terms()}.")
   for at, host in Habit.all {
     chances = List.filled_by(6, played => model.of_habit(host, record.rounds[..played + 1]))
@@ -182,11 +196,11 @@ fn check_habit_page(review: Review, record: Record) {
   }
 }
 
-// Compares every number and grade on a review's eight pages with the model.
+// Compares every number, grade and flag on a review's eight pages with the model.
 fn check_pages(record: Record) {
   review = Review(record)
-  check_summary(review, record.rounds)
-  check_round_pages(review, record.rounds)
+  check_summary(review, record)
+  check_round_pages(review, record)
   check_habit_page(review, record)
 }
 
@@ -197,6 +211,7 @@ test "the review's pages agree with the model" (seed: Int, guess: Habit, truth: 
 test "coaching shows on the summary as the model says, and on no other page" (
   seed: Int,
   coached: Coached,
+  truth: Habit,
 ) {
   rounds = if each(true, false) {
     samples.random_rounds(seed)
@@ -204,9 +219,9 @@ test "coaching shows on the summary as the model says, and on no other page" (
     samples.near_miss(each(2, 6))
   }
 
-  record = Record { rounds, guess: :fair, habit: :fair }
+  record = Record { rounds, guess: :fair, habit: truth }
   (review, usual) = (Review(record, coached), Review(record))
-  check_summary(review, rounds, [0, 1, 2, 3, 4, 5].filter(at => coached[at]))
+  check_summary(review, record, [0, 1, 2, 3, 4, 5].filter(at => coached[at]))
   for page in 1..=last_page {
     expect page_frame(review, page).runs() == page_frame(usual, page).runs()
   }

@@ -260,7 +260,7 @@ test "the review grades decisions, luck and the guess separately" {
   expect text.contains("Habit      Nervous")
   expect text.contains("You named Lazy: wrong, and Righty was likelier.")
   expect text.contains(
-    "6  ·  · [$] g  g  g  yes   stay         costly    4.14   47.93  100   +95.86"
+    "6  ·  · [$] g  g  g  yes!  stay         costly    4.14   47.93  100   +95.86"
   )
 
   // Righty and Nervous explain this show equally well.
@@ -649,5 +649,79 @@ test "asking at any moment changes only the price, in this show and the next" (s
     expect loner.stage == :reviewing(Review { ..review, coached: [false; 6] })
     expect starred(render(edit session, edit asker)) == coached
     expect press(edit session, edit asker, "cc3ccn") == press(edit other, edit loner, "n")
+  }
+}
+
+// Marks door 3 and takes the payment, six times.
+const plain_rounds = "3t 3t 3t 3t 3t 3t "
+const plain_show: Text = "{plain_rounds}1y"
+
+// The word in each round's offer column on the summary.
+fn offers(summary: Str) -> Text {
+  words = summary.lines()[10..16].flat_map(row => row.words().map(word => "{word}"))
+  words.filter(word => word.starts_with("yes") or word.starts_with("no")).join(" ")
+}
+
+fn has_no_flag(text: Str) -> Bool {
+  not ["yes!", "no!", "! out of character"].any(words => text.contains(words))
+}
+
+test "the summary flags the rounds that were out of character, whatever the guess" {
+  text = screen_after("{plain_rounds}{each(1..=7)}y", seed: 1)
+  expect text.contains("Habit      Nervous") and offers(text) == "yes yes yes! yes yes yes!"
+  expect text.contains("! out of character")
+}
+
+test "a round's page has the flag and its legend only if that round was out of character" {
+  text = screen_after("{plain_show}3", seed: 1)
+  expect text.lines()[3].contains(" yes! ") and text.contains("! out of character")
+  next = screen_after("{plain_show}34", seed: 1)
+  expect next.contains("Review: round 4") and has_no_flag(next)
+}
+
+test "either side of a tie is in character" {
+  text = screen_after(plain_show, seed: 7)
+  expect text.contains("Habit      Nervous") and has_no_flag(text)
+  expect text.lines()[12].contains("3  g  g [·] ·  $  g  yes ")
+}
+
+test "Tempter is flagged for an offer or the lack of one, and the next host by their own habit" {
+  text = screen_after(plain_show, seed: 8)
+  expect text.contains("Habit      Tempter") and offers(text) == "no no! no yes no yes!"
+
+  next = screen_after("{plain_show}n{plain_show}", seed: 8)
+  expect next.contains("Habit      Lazy") and offers(next) == "yes yes! yes! yes yes! yes"
+}
+
+test "Angel is flagged for withholding a switch only when the mark was wrong" {
+  text = screen_after(plain_show, seed: 10)
+  expect text.contains("Habit      Angel") and offers(text) == "no yes yes no! yes yes"
+  expect text.lines()[10].contains("[$]")
+}
+
+test "Fair is never flagged" {
+  text = screen_after(plain_show, seed: 2)
+  expect text.contains("Habit      Fair") and has_no_flag(text)
+}
+
+test "a round can be both coached and flagged" {
+  text = screen_after("3cc{plain_show[1..]}", seed: 5)
+  expect text.contains("Habit      Righty") and starred(text) == [1]
+  expect offers(text) == "yes! yes yes yes yes! yes"
+  expect text.lines()[16].starts_with("* coached  ! out of character ")
+  expect text.lines()[16].contains("total") and text.contains("Coaching in 1 round adds 10.00")
+}
+
+test "nothing is flagged before the guess, or on any of the coach's pages" {
+  var app = App.new(each(1, 5, 8, 10)), session = ui.Session.new((80, 24))
+  for key in " {"3cct ".repeat(6)}1".chars {
+    expect has_no_flag(press(edit session, edit app, "{key}").join("\n"))
+  }
+
+  expect not has_no_flag(press(edit session, edit app, "y").join("\n"))
+  for _ in 0..=last_page {
+    page = press(edit session, edit app, "c")
+    expect page[0].contains("Coach: ") and has_no_flag(page.join("\n"))
+    _ = press(edit session, edit app, "c{right}")
   }
 }
