@@ -83,6 +83,7 @@ fn draw_summary(edit frame: Frame, review: Review) {
   draw_headline(edit frame, 4, "Luck", signed(review.luck()), luck)
   draw_headline(edit frame, 6, "Habit", review.habit.title, "The host {review.habit.summary}.")
   frame.put(22, 7, guess_words(review), paint.plain)
+  frame.put(22, 8, character_words(review), paint.plain)
 
   notes_view.draw_sketch_heading(edit frame, 4, 9)
   frame.put(29, 9, "choice       grade", paint.faint)
@@ -152,6 +153,12 @@ fn guess_words(review: Review) -> Text {
   }
 
   "You named {review.guess.title}: {verdict}"
+}
+
+fn character_words(review: Review) -> Text {
+  count = review.out_of_character_count()
+  if count == 0 { return "The host was never out of character." }
+  "The host was out of character in {count.with_noun("round", "rounds")}."
 }
 
 fn draw_round(edit frame: Frame, review: Review, each: RoundReview) {

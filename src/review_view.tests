@@ -146,6 +146,12 @@ fn check_summary(review: Review, record: Record, coached: [Int] = []) {
 
   (worth, luck) = (hundredths(all_chosen), model_signed(100 * all_won - all_chosen))
   flagged = rounds.count(round => model.is_out_of_character(record.habit, round))
+  expect rows[8] == match flagged {
+    0 => "The host was never out of character."
+    1 => "The host was out of character in 1 round."
+    else => "The host was out of character in {flagged} rounds."
+  }
+
   var legend: Text = if coached.is_empty() { "" } else { "* coached " }
   if flagged > 0 { legend += "! out of character " }
   expect rows[16] == "{legend}total {worth} {hundredths(all_best)} {all_won} {luck}"
@@ -239,6 +245,13 @@ test "the pages agree with the model when one round comes up six times" {
     rounds = List.filled(6, samples.round(scene, prize))
     check_pages(Record { rounds, guess: :lefty, habit: :tempter })
   }
+}
+
+test "a show can be out of character in every round" {
+  rounds = List.filled(6, samples.round(samples.scene(4, [1, 2, 3]), 5))
+  record = Record { rounds, guess: :lefty, habit: :righty }
+  expect page_rows(Review(record), 0)[8] == "The host was out of character in 6 rounds."
+  check_pages(record)
 }
 
 test "a show of sound choices is praised, even if it won nothing" {

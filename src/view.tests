@@ -670,6 +670,7 @@ test "the summary flags the rounds that were out of character, whatever the gues
   text = screen_after("{plain_rounds}{each(1..=7)}y", seed: 1)
   expect text.contains("Habit      Nervous") and offers(text) == "yes yes yes! yes yes yes!"
   expect text.contains("! out of character")
+  expect text.lines()[8].trim() == "The host was out of character in 2 rounds."
 }
 
 test "a round's page has the flag and its legend only if that round was out of character" {
@@ -683,6 +684,7 @@ test "either side of a tie is in character" {
   text = screen_after(plain_show, seed: 7)
   expect text.contains("Habit      Nervous") and has_no_flag(text)
   expect text.lines()[12].contains("3  g  g [·] ·  $  g  yes ")
+  expect text.contains("The host was never out of character.")
 }
 
 test "Tempter is flagged for an offer or the lack of one, and the next host by their own habit" {
@@ -691,17 +693,20 @@ test "Tempter is flagged for an offer or the lack of one, and the next host by t
 
   next = screen_after("{plain_show}n{plain_show}", seed: 8)
   expect next.contains("Habit      Lazy") and offers(next) == "yes yes! yes! yes yes! yes"
+  expect next.contains("The host was out of character in 3 rounds.")
 }
 
 test "Angel is flagged for withholding a switch only when the mark was wrong" {
   text = screen_after(plain_show, seed: 10)
   expect text.contains("Habit      Angel") and offers(text) == "no yes yes no! yes yes"
   expect text.lines()[10].contains("[$]")
+  expect text.contains("The host was out of character in 1 round.")
 }
 
 test "Fair is never flagged" {
   text = screen_after(plain_show, seed: 2)
   expect text.contains("Habit      Fair") and has_no_flag(text)
+  expect text.contains("The host was never out of character.")
 }
 
 test "a round can be both coached and flagged" {

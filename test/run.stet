@@ -49,6 +49,7 @@ fn main() {
     wait_for(terminal, edit screen, "y  name Fair")
     terminal.add("y".bytes)
     wait_for(terminal, edit screen, "Coaching in 6 rounds adds 60.00")
+    wait_for(terminal, edit screen, "out of character")
     for page in 1..=8 {
       wait_for(terminal, edit screen, "Page {page} of 8")
       terminal.add("c".bytes)
