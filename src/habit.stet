@@ -1,7 +1,7 @@
 // The habits that a host can have: what a host does, and how likely each thing is.
 part proofs/habit
 
-import ./wall { Door, Opening, Round, Scene, door_count }
+import ./wall { Door, Opening, Round, Scene, door_count, doors }
 
 // Which goats a host likes to show.
 type Taste = no_preference | leftmost | rightmost | near_mark | far_from_prize
@@ -99,6 +99,14 @@ fn Taste.favorites(self, prize: Door, marked: Door) -> List<Opening> {
   legal.filter(opening => @score(opening, prize, marked) == best)
 }
 
+// Whether this opening leaves shut a goat that's liked more than one that it shows.
+fn Taste.is_ignored_by(self, opening: Opening, prize: Door, marked: Door) -> Bool {
+  left_shut = doors.filter(door => not opening.has(door) and door != prize and door != marked)
+  [opening.left, opening.middle, opening.right].any(shown => {
+    left_shut.any(hidden => @liking(hidden, prize, marked) > @liking(shown, prize, marked))
+  })
+}
+
 // How many sides of the offer's die lead to an offer.
 table offer_hits(offer: Offer, is_right: Bool) -> Int {
   :always            | _     => offer_sides
@@ -179,10 +187,30 @@ pub fn Habit.ways(self, scene: Scene, prize: Door) -> Int {
 // Whether a host with this habit went against it in this round. That goes by what they did and not
 // by their dice, so an opening that only happened to suit them is in character.
 pub fn Habit.is_broken_in(self, round: Round) -> Bool {
+  spec offered = round.scene.offers_switch
+  spec is_right = round.prize == round.scene.marked
+  claim never panics
+  claim result == match self {
+    :fair => false
+    :tempter => (offered and not is_right) or (not offered and is_right)
+    :angel => (offered and is_right) or (not offered and not is_right)
+    :lefty | :righty | :lazy | :nervous =>
+      not @is_favored(round.scene.opened, round.prize, round.scene.marked)
+  }
+
   (scene, prize) = (round.scene, round.prize)
   match @offer {
-    :always => not @taste.favorites(prize, scene.marked).has(scene.opened)
+    :always => @taste.is_ignored_by(scene.opened, prize, scene.marked)
     :mostly_when_right => scene.offers_switch != (prize == scene.marked)
     :mostly_when_wrong => scene.offers_switch == (prize == scene.marked)
   }
+}
+
+// A host whose dice told them to follow their habit is never said to have broken it. The offer's
+// die does that on all but its first and last sides, where it ignores the mark.
+pub proof fn following_is_never_flagged(host: Habit, round: Round, dice: Dice) {
+  require round.scene.opened == host.open_doors(round.prize, round.scene.marked, dice)
+  require round.scene.offers_switch == host.offers_switch(round.prize, round.scene.marked, dice)
+  require if host is :tempter | :angel { 1 <= dice.offer <= 3 } else { dice.taste < 2 }
+  claim not host.is_broken_in(round)
 }

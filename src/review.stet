@@ -192,6 +192,30 @@ pub fn Review.out_of_character_count(self) -> Int {
   @rounds.count(each => @is_out_of_character(each.round))
 }
 
+// The flags and their count go by the rounds that were played and the real habit, and not the
+// guess.
+pub proof fn flags_follow_the_habit(record: Record, coached: Coached) {
+  require record.rounds.size <= round_count
+
+  spec review = Review(record, coached)
+  claim every at, round in record.rounds {
+    review.is_out_of_character(review.rounds[at].round) == record.habit.is_broken_in(round)
+  }
+
+  claim review.out_of_character_count()
+    == record.rounds.count(round => record.habit.is_broken_in(round))
+}
+
+// With another habit, other rounds may be flagged, but all that's graded or won is the same.
+pub proof fn flags_change_no_grade(record: Record, other_habit: Habit, coached: Coached) {
+  require record.rounds.size <= round_count
+
+  spec one = Review(record, coached)
+  spec other = Review(Record { ..record, habit: other_habit }, coached)
+  claim one.rounds == other.rounds and one.likeliest == other.likeliest
+  claim one.winnings() == other.winnings() and one.letter() == other.letter()
+}
+
 pub fn Review.sound_count(self) -> Int { @rounds.count(each => each.grade is :sound) }
 pub fn Review.winnings(self) -> Int { @rounds.sum(each => each.round.winnings()) }
 pub fn Review.chosen_worth(self) -> Coins { @rounds.sum(each => each.chosen_worth) }
