@@ -8,6 +8,10 @@ secret habit from a list of seven, so what they open and offer is a clue. After 
 the habit, and a review shows what you could have inferred and what each choice was worth, with the
 odds as exact fractions.
 
+A host doesn't always follow their habit. The review flags each round in which they went against it,
+with "yes!" or "no!" in that round's row of the notebook, and its summary counts them. Nothing is
+flagged before your guess, since that would give the habit away, or on the coach's pages.
+
 A coach shows how to read the clues: how often each habit would do just what the host did, the
 chances that follow, and what each choice is worth. Each round in which you ask before choosing adds
 10 to the total that decides your letter, and rules out an A+, but takes no coins. In the review the
@@ -65,6 +69,16 @@ A capital does the same as its small letter.
 - Working out a review's odds, worths and grades never overflows or panics. Adding up its totals and
   drawing it are only tested.
 
+**The flags**
+- A round is out of character exactly when Lefty, Righty, Lazy or Nervous opened a goat and left
+  shut one that they like more, other than your door, or when Tempter's or Angel's offer went
+  against their habit. Fair's never is, and nor is a round in which the host's dice told them to
+  follow their habit.
+- The review flags and counts just those rounds, by the host's real habit, whatever you guessed.
+  Drawing the flags and the count is only tested.
+- The same rounds get the same odds, worths, grades, winnings and letter under any habit, and so
+  whichever of them are flagged.
+
 **The coach**
 - A round's advice is worked out from just the earlier rounds and what the host has done in this
   one. It's the same during the round and in the review, whatever the prize, the habit and your
@@ -111,6 +125,8 @@ claims of Stet's own libraries.
 - That the coach's page tells the truth and fits. Its cells, chances, likeliest habits and worths
   are compared with the model, and so is what the summary says of coaching. Doing as the page's
   words say with its cells gives its chances and worths.
+- That the flags, their legend and their count are drawn where they belong, and that the coach's
+  pages have none. The summary and each round's page are compared with the model.
 - That the guess's screen keeps the sixth round's doors open, and shows which habit is picked.
 - That each sitting is a new game, unless you give a seed.
 

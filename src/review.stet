@@ -192,8 +192,7 @@ pub fn Review.out_of_character_count(self) -> Int {
   @rounds.count(each => @is_out_of_character(each.round))
 }
 
-// The flags and their count go by the rounds that were played and the real habit, and not the
-// guess.
+// The flags and their count go by the rounds that were played and the real habit, not the guess.
 pub proof fn flags_follow_the_habit(record: Record, coached: Coached) {
   require record.rounds.size <= round_count
 
