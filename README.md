@@ -35,77 +35,86 @@ coach is free, for any round or for the whole show.
 A capital does the same as its small letter.
 
 ## What's proved
+The proofs are about actions, such as marking a door or confirming a guess, and about the numbers
+that the game works out. Three things that they share are only tested:
+- **The keys:** which action each key asks for, and that the game waits behind the rules, behind the
+  coach's page and in a terminal that's too small.
+- **The drawing:** that the screens show the doors, numbers, grades and flags truly.
+- **The chances behind the odds:** that hosts, prizes and payments are drawn fairly, and how often
+  each habit would do just what you saw. A host acts on one of 300 rolls of hidden dice each round,
+  and the game counts the rolls that fit. Every chance, worth and grade rests on that count.
+
 **The show**
 - The habit never changes and no prize moves. Every round is hosted by that habit, and ends with the
   prize where it was dealt. No key or timer takes back a round, or swaps the show for another before
   its review.
-- The host never opens your door or the prize's. On two of their die's three sides, a host who
-  favors some goats never passes one over for a goat that they like less. Tempter and Angel offer a
-  switch on just the rolls that the list gives, and the others always do. That the dice are fair,
-  and that ties and other openings fall evenly, is only tested.
-- A choice that's on offer is always taken, and no other is. No action marks, chooses or guesses
-  anything but what it was asked to. A round pays 100 coins if your door hides the prize, nothing if
-  it doesn't, or else the payment.
-- Only confirming a picked habit spends your guess. It always opens the review, which judges just
-  that habit. With each host nothing is picked at first, and only picking a habit moves the pick.
-  That y alone confirms, and not during the rules or in a small terminal, is only tested.
+- The host never opens your door or the prize's.
+- On 2 rolls in 3, a host who favors some goats opens the ones that they like most. Tempter and
+  Angel offer a switch on 4 rolls in 5 when their habit calls for it, and on 1 in 5 otherwise. The
+  other hosts always offer one. That ties and the other openings fall evenly is only tested.
+- A choice is accepted exactly when it's on offer. The game never marks, chooses or guesses anything
+  but what you asked for.
+- A round pays 100 coins if your door hides the prize, nothing if it doesn't, or the payment if you
+  took that.
+- With each host no habit is picked at first, and only you move the pick. Only confirming it spends
+  your guess. That always opens the review, which judges the habit that you confirmed.
 
 **The odds and the review**
-- The odds of each door and each habit are exactly what Bayes' rule gives, from a count of the rolls
-  that would make each host do what you saw. That count is only tested, apart from when it's zero:
-  a door has no chance exactly when it's open, and a habit exactly when it always offers a switch
-  and a round had none.
+- The odds of each door and each habit are exactly what Bayes' rule gives from the count of rolls. A
+  door has no chance exactly when it's open. A habit has none exactly when it always offers a switch
+  and a round had no offer.
 - A door is worth its chance times 100 coins, and the payment is worth itself. A choice is sound
   exactly when nothing on offer is worth more, and costly exactly when something is worth over 5
   coins more. Its grade doesn't depend on where that round's prize turned out to be, or on later
   rounds.
 - The review comes only after your guess, and names the habit that the host really had. Its grades,
-  worths, odds and "best" marks are those of the rounds that you played. Each worth is rounded to
-  the nearest hundredth, and that never puts your choice above the best. What you gave up and the
-  totals come from those rounded worths, so they can be off by up to 0.01 a round.
-- The letter follows from the grades, the rounded worth given up and 10 for each coached round. It's
-  A+ exactly when every choice was sound and no round was coached. A guess is sound exactly when no
-  habit was likelier.
-- Working out a review's odds, worths and grades never overflows or panics. Adding up its totals and
-  drawing it are only tested.
+  worths, odds and "best" marks are those of the rounds that you played.
+- Each worth is rounded to the nearest hundredth, and that never puts your choice above the best.
+- The letter is A+ exactly when every choice was sound and no round was coached. Otherwise it goes
+  by the worth that you gave up, plus 10 for each coached round: A up to 10, B up to 30, C up to 60,
+  and D beyond. That uses the rounded worths, so it can be off by up to 0.01 a round, which can
+  change the letter at a limit.
+- A guess is sound exactly when no habit was likelier.
+- Working out a review's odds, worths and grades never crashes. Your luck and the totals of coins
+  and worth are only tested.
 
 **The flags**
-- A round is out of character exactly when Lefty, Righty, Lazy or Nervous opened a goat and left
-  shut one that they like more, other than your door, or when Tempter's or Angel's offer went
-  against their habit. Fair's never is, and nor is a round in which the host's dice told them to
-  follow their habit.
-- The review flags and counts just those rounds, by the host's real habit, whatever you guessed.
-  Drawing the flags and the count is only tested.
-- The same rounds get the same odds, worths, grades, winnings and letter under any habit, and so
-  whichever of them are flagged.
+- A round is out of character exactly when the host went against their habit:
+  - Lefty, Righty, Lazy or Nervous opened a goat and left shut one that they like more, other than
+    your door.
+  - Tempter offered a switch when your mark was wrong, or withheld it when your mark was right. For
+    Angel it's the other way around.
+  - Fair never does.
+- A host who followed their habit is never flagged.
+- The review flags and counts just the rounds that were out of character, by the host's real habit,
+  whatever you guessed.
+- A flag changes no odds, worth, grade, winnings or letter.
 
 **The coach**
-- A round's advice is worked out from just the earlier rounds and what the host has done in this
-  one. It's the same during the round and in the review, whatever the prize, the habit and your
-  choice turn out to be.
-- Each cell is that habit's count of rolls out of 300, the chances and worths are the review's, and
-  the likeliest habits are just those that none beats. Every choice on offer is listed, and is
-  marked best exactly when it would be graded sound. Working out the table and the choices never
-  panics.
-- Only asking opens the coach's page, and it does just while the host waits or in the review. Asking
-  while the host waits makes that round coached, and nothing else does. Each host starts with none,
-  and the review counts just those rounds, once each.
-- Asking changes nothing else. Two games that differ only in what was asked go on to the same hosts,
-  deals, winnings, worths, grades and guess.
-- Drawing the page is only tested. So is which keys ask and go back, and that the game waits behind
-  the page.
+- A round's advice uses just the earlier rounds and what the host has done in this one. It's the
+  same during the round and in the review, whatever the prize, the habit and your choice turn out to
+  be.
+- Each cell of the table is that habit's count of rolls, out of 300. The chances and worths are the
+  same as the review's, and a habit is called likeliest exactly when no other is likelier.
+- Every choice on offer is listed, and is marked best exactly when it would be graded sound. Working
+  out the table and the choices never crashes.
+- The coach's page opens only when you ask, and only while the host waits or in the review.
+- A round is coached exactly when you asked while the host waited. Each host starts with none, and
+  the letter counts each coached round once.
+- Apart from that price, asking changes nothing. You go on to the same hosts, prizes, winnings,
+  worths, grades and guess.
 
 **The secrets**
-- Two games that differ only in the habit, the deals and the draws to come have the same screen, in
-  every character and color. After the same action they still do, unless the hosts have just
-  answered a mark differently, or shown different prizes after a choice or different habits after
-  the guess. This covers `screen` in src/view.stet and every `Action`, and no key or timer changes
-  the game except by one of those. Which action a key asks for, and the way from that screen to the
-  terminal, are only tested.
-- Picking a habit never tells two such games apart, even if it's right in just one of them.
+- The screen gives away neither the prize nor the habit early. Two games that differ only in their
+  secrets look the same, in every character and color. Played alike, they go on looking the same
+  until the hosts answer a mark differently, or show different prizes after a choice or different
+  habits after the guess.
+- Picking a habit tells you nothing about whether it's right.
+- That the payment and the host's name and looks are no clue is only tested. So is sending the
+  finished screen to the terminal.
 
-Unless it says that nothing panics, a proof covers the calls that return. The proofs rely on the
-claims of Stet's own libraries.
+Unless a rule says that something never crashes, its proof doesn't rule out a crash. The proofs rely
+on the claims of Stet's own libraries.
 
 ## What's only tested
 - The count of rolls behind the odds. For every habit, mark and prize, it's compared with what the
