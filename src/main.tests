@@ -87,3 +87,61 @@ test "with --seed, each sitting is the same" with Env = FakeEnv { arguments: ["-
   first = sitting()
   expect first.contains("name my little habit") and sitting() == first
 }
+
+// How a sitting ended, and what was on the screen by then.
+data Outcome { exit_code: u8, screen: Text }
+
+// What the player sends, and how long after the last thing.
+type Arrival = (Duration, Text)
+
+// Plays a sitting that ends with Ctrl-C, unless something has ended it before.
+fn play_arrivals(arrivals: [Arrival], seed: Int = 1) -> Outcome {
+  run_as_written()
+  Env.arguments = ["--seed", "{seed}"]
+  Stdout.out.clear()
+  Stdin.scheduled.clear()
+  var time = 0s
+  for (pause, keys) in arrivals {
+    time += pause
+    Stdin.after(time, keys)
+  }
+
+  Stdin.after(time + 3s, "\x03")
+  Outcome { exit_code: main(), screen: last_screen() }
+}
+
+// In a script, / is a pause of 200 ms and ⎋ is Escape.
+fn arrivals_of(script: Str) -> List<Arrival> {
+  script.split('/').map(keys => (200ms, keys.replace("⎋", "\x1b")))
+}
+
+// Leaves the rules, and plays a script.
+fn play(script: Str, seed: Int = 1) -> Outcome { play_arrivals(arrivals_of(" /{script}"), seed) }
+
+const six_rounds = "3t 3t 3t 3t 3t 3t "
+
+test "Alt keys don't play a round" {
+  expect play("⎋3") == play("")
+
+  keys = "⎋3/3/⎋4/⎋s/⎋t/⎋T/⎋c/⎋?/⎋q"
+  expect play(keys) == play("3") and play(keys).screen.contains("c  coach (costs 10)")
+  expect play("{keys}/4").screen.contains("Coins 100")
+}
+
+test "Alt keys don't pick, guess or leave the summary" {
+  expect play("{six_rounds}/⎋2") == play(six_rounds)
+  expect play("{six_rounds}/1/⎋y") == play("{six_rounds}1")
+  outcome = play("{six_rounds}/1/y/⎋n/⎋\r")
+  expect outcome == play("{six_rounds}1y") and outcome.screen.contains("Review: summary")
+}
+
+test "Alt-q doesn't quit in a terminal that's too small, and q does" {
+  (Terminal.columns, Terminal.rows) = (60, 20)
+  expect play("⎋q").exit_code == 130
+  expect play("⎋q/q").exit_code == 0
+}
+
+test "Escape by itself goes back from the rules and the coach's page" {
+  expect play("3/?/⎋") == play("3")
+  expect play("3/c/⎋/4").screen.contains("Coins 100")
+}
