@@ -88,13 +88,13 @@ test "with --seed, each sitting is the same" with Env = FakeEnv { arguments: ["-
   expect first.contains("name my little habit") and sitting() == first
 }
 
-// How a sitting ended, and what was on the screen by then.
-data Outcome { exit_code: u8, screen: Text }
+// What's on the screen at the end, and the exit code if the game has quit.
+data Outcome { screen: Text, exit_code: u8? }
 
 // What the player sends, and how long after the last thing.
 type Arrival = (Duration, Text)
 
-// Plays a sitting that ends with Ctrl-C, unless something has ended it before.
+// Runs the game until it quits, or else until well after the last of these.
 fn play_arrivals(arrivals: [Arrival], seed: Int = 1) -> Outcome {
   run_as_written()
   Env.arguments = ["--seed", "{seed}"]
@@ -107,7 +107,10 @@ fn play_arrivals(arrivals: [Arrival], seed: Int = 1) -> Outcome {
   }
 
   Stdin.after(time + 3s, "\x03")
-  Outcome { exit_code: main(), screen: last_screen() }
+  start = Clock.monotonic()
+  exit_code = main()
+  has_quit = Clock.monotonic() - start < time + 2s
+  Outcome { screen: last_screen(), exit_code: if has_quit { exit_code } else { none } }
 }
 
 // In a script, / is a pause of 200 ms and ⎋ is Escape.
@@ -137,11 +140,42 @@ test "Alt keys don't pick, guess or leave the summary" {
 
 test "Alt-q doesn't quit in a terminal that's too small, and q does" {
   (Terminal.columns, Terminal.rows) = (60, 20)
-  expect play("⎋q").exit_code == 130
+  expect play("⎋q").exit_code is none
   expect play("⎋q/q").exit_code == 0
 }
 
 test "Escape by itself goes back from the rules and the coach's page" {
   expect play("3/?/⎋") == play("3")
   expect play("3/c/⎋/4").screen.contains("Coins 100")
+}
+
+// The keys that lead from the first round to each kind of screen.
+const screens: List<Text> = [
+  "",
+  "?",
+  "3",
+  "3?",
+  "3c",
+  "3t",
+  six_rounds,
+  "{six_rounds}1",
+  "{six_rounds}1y",
+  "{six_rounds}1y2",
+  "{six_rounds}1y2c",
+]
+
+// All that's drawn if these come once the doors are still. It shows even a change that's undone.
+fn drawn_after(start: Str, arrivals: [Arrival]) -> Text {
+  expect play_arrivals(arrivals_of(" /{start}///") + arrivals).exit_code is none
+  Stdout.out.utf8_lossy()
+}
+
+test "no key that's held with Alt does anything, on any screen" {
+  (Terminal.columns, Terminal.rows) = each((80, 24), (60, 20))
+  start = each(screens)
+
+  // Most terminals put an Escape before the key, and some say Alt inside a key's sequence.
+  keys = List.filled_by(128, code => "{Char(u8(code))}") + ["é", "\x1b[C", "\x1b[D", "\x1bOM"]
+  held = keys.map(key => "\x1b{key}") + ["\x1b[1;3C", "\x1b[1;3D", "\x1b[52;3u", "\x1b[27;3;116~"]
+  expect drawn_after(start, held.map(key => (2s, key))) == drawn_after(start, [])
 }
