@@ -27,6 +27,7 @@
 13. No round is flagged in which the host followed their habit, and the summary counts every round
     in which they didn't, whatever I guessed.
 14. A flag changes no odds, worth, grade, winnings or letter.
+15. A key held with Alt does nothing, on any screen.
 
 ## Other rules that a player would notice
 - There are six doors, the host opens three, and a host stays for six rounds. The prize is 100
@@ -88,5 +89,7 @@
 - A percentage is 0% or 100% only if it's exactly that.
 - In a terminal smaller than 80 by 24, the game waits, and you can only quit.
 - Key lines show small letters, though capitals work too, on every screen.
+- Two Escapes that arrive together are Alt-Escape, and Escape together with Ctrl-C is Ctrl-Alt-C. So
+  neither does anything.
 - Nothing is saved, and q quits at once.
 - Tests are enough for what README.md lists as only tested.
