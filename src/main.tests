@@ -179,3 +179,24 @@ test "no key that's held with Alt does anything, on any screen" {
   held = keys.map(key => "\x1b{key}") + ["\x1b[1;3C", "\x1b[1;3D", "\x1b[52;3u", "\x1b[27;3;116~"]
   expect drawn_after(start, held.map(key => (2s, key))) == drawn_after(start, [])
 }
+
+test "Right in two parts doesn't ask the coach, and a c straight after it does" {
+  split = each("⎋/[C", "⎋[/C", "⎋O/C")
+  expect play("3/{split}") == play("3")
+  expect play("3/{split}c").screen.contains("Coach: round 1")
+}
+
+test "End, Ctrl-Right, F2 and F4 in two parts do nothing, and a t straight after them works" {
+  keys = "3/⎋[/4~/⎋/[1;5C/⎋O/Q/⎋/OS"
+  expect play(keys) == play("3")
+  expect play("{keys}t").screen.contains("Coins 30")
+}
+
+test "a split key that never ends is given up, and a plain [ holds nothing up" {
+  expect play_arrivals(arrivals_of(" /3/⎋[") + [(2s, "4")]).screen.contains("Coins 100")
+  expect play("3[4").screen.contains("Coins 100")
+}
+
+test "two whole Rights that arrive together turn two pages" {
+  expect play("{six_rounds}1y/⎋[C⎋[C").screen.contains("Page 3 of 8")
+}
