@@ -200,3 +200,121 @@ test "a split key that never ends is given up, and a plain [ holds nothing up" {
 test "two whole Rights that arrive together turn two pages" {
   expect play("{six_rounds}1y/⎋[C⎋[C").screen.contains("Page 3 of 8")
 }
+
+// Keys of several bytes, as xterm, rxvt, the Linux console and a keypad send them.
+const long_keys: List<Text> = [
+  "[C", "[D", "OC", "oc", "[4~", "[15~", "[1;5C", "[1;3D", "OQ", "OS", "O2Q", "OM", "Ot", "Oy",
+  "[[C",
+].map(rest => "\x1b{rest}")
+
+// How long a byte comes after the one before. A key's longest delays add up to under a second.
+table Delay | length: Duration {
+  together  | 0ms
+  slight    | 10ms
+  late      | 80ms
+  very_late | 240ms
+}
+
+type ScreenIndex = Int where 0 <= it < screens.size
+type KeyIndex = Int where 0 <= it < long_keys.size
+
+test "however a key is split, no part of it is a key, and the next key works" (
+  screen: ScreenIndex,
+  long_key: KeyIndex,
+  delays: [Delay; 5],
+) {
+  set_time_limit(120s)
+
+  (start, key) = (screens[screen], long_keys[long_key])
+  var parts = arrivals_of("⎋")
+  for at, rest in key[1..].char_list() {
+    if delays[at] is not :together { parts.push((delays[at].length, "")) }
+    parts[parts.size - 1].1.push_char(rest)
+  }
+
+  // The key may work or be lost, and its Escape may go back. The ? shows that keys work again.
+  allowed = [key, "", "⎋"].map(keys => drawn_after(start, arrivals_of("{keys}/?")))
+  expect allowed.has(drawn_after(start, parts + [(1ms, "?")]))
+}
+
+// What one arrival may be: a key, the front of one, or a byte that could follow an Escape.
+table Piece     | text: Str  | ends_a_key: Bool {
+  escape        | "\x1b"     | false
+  bracket       | "["        | false
+  capital_o     | "O"        | true
+  small_o       | "o"        | true
+  front         | "\x1b["    | false
+  front_with_o  | "\x1bO"    | false
+  longer_front  | "\x1b[1;"  | false
+  digit         | "2"        | false
+  space         | " "        | false
+  question_mark | "?"        | false
+  letter        | "c"        | true
+  tilde         | "~"        | true
+  alt_digit     | "\x1b4"    | false
+  alt_letter    | "\x1bn"    | true
+  right         | "\x1b[C"   | true
+  left          | "\x1bOD"   | true
+  rxvt_ctrl_f1  | "\x1b[11^" | false
+}
+
+// In tenths of a second.
+type Pause = Int where 1 <= it <= 11
+
+// A model of the rule for split keys. It returns the pieces that are keys of their own.
+fn keys_among(pieces: [(Pause, Piece)]) -> List<Piece> {
+  var keys = List<Piece>(), time_left = 0
+  for at, (pause, piece) in pieces {
+    time_left -= pause
+    is_opener = piece is :bracket | :capital_o | :small_o
+    follows_escape = at > 0 and pieces[at - 1].1 is :escape
+    if piece is :front | :front_with_o | :longer_front or (is_opener and follows_escape) {
+      time_left = 10
+    } else if time_left > 0 {
+      if piece.ends_a_key { time_left = 0 }
+    } else if not is_opener {
+      keys.push(piece)
+    }
+  }
+
+  keys
+}
+
+test "a split key takes just what arrives in its second, up to a letter or ~" (
+  pieces: List<(Pause, Piece)>,
+) {
+  set_time_limit(120s)
+
+  // In the review, most keys show, and none ends it.
+  review = "{six_rounds}1y"
+  expect drawn_after(review, pieces.map(((pause, piece)) => (100ms * pause, "{piece.text}")))
+    == drawn_after(review, keys_among(pieces).map(key => (2s, "{key.text}")))
+}
+
+// Marks door 3, and begins a split key in one of the ways that it can begin.
+fn split_key_begun() -> List<Arrival> {
+  arrivals_of(" /3/{each("⎋[", "⎋O", "⎋o", "⎋/[", "⎋//////////O", "⎋[1;", "⎋/[[")}")
+}
+
+test "keys work again a second after a split key began, however many came in that second" {
+  held = split_key_begun() + List.filled(9, (111ms, "5"))
+  expect play_arrivals(held + [(1ms, "4")]) == play("34")
+}
+
+test "Ctrl-C quits in the middle of a split key, and Ctrl-Alt-C doesn't" {
+  begun = split_key_begun()
+  expect play_arrivals(begun + [(each(1ms, 200ms), "\x03")]).exit_code == 130
+  expect play_arrivals(begun + [(200ms, "\x1b\x03")]).exit_code is none
+}
+
+test "a whole key holds up nothing after it" {
+  key: Text = each(long_keys + ["⎋[7$", "⎋[11^", "⎋[2@", "⎋[34^", "⎋[23$", "⎋t", "⎋4"])
+  expect play("3/{key}{each("", "/")}4") == play("34")
+}
+
+test "a paste plays nothing and holds nothing up, wherever it's split" {
+  paste = "\x1b[200~t\x1b[5\x1b[201~"
+  at = each(0..paste.size)
+  parts: List<Arrival> = [(200ms, paste[..at]), (each(10ms, 200ms), paste[at..]), (1ms, "34")]
+  expect play_arrivals(arrivals_of(" ") + parts) == play("34")
+}
