@@ -28,6 +28,9 @@
     in which they didn't, whatever I guessed.
 14. A flag changes no odds, worth, grade, winnings or letter.
 15. A key held with Alt does nothing, on any screen.
+16. No part of a split key, within README.md's limits, marks, chooses, picks, guesses, asks the
+    coach, leaves the review or quits.
+17. The game never stays deaf: a second after a split key began, every key works as usual.
 
 ## Other rules that a player would notice
 - There are six doors, the host opens three, and a host stays for six rounds. The prize is 100
@@ -91,5 +94,8 @@
 - Key lines show small letters, though capitals work too, on every screen.
 - Two Escapes that arrive together are Alt-Escape, and Escape together with Ctrl-C is Ctrl-Alt-C. So
   neither does anything.
+- A split key begins when its [, O or o arrives, however long after the Escape that is. Another that
+  begins within its second has a second of its own, and a whole key that comes then is lost.
+- Pasted text is ignored, even if the terminal's marks around it are split.
 - Nothing is saved, and q quits at once.
 - Tests are enough for what README.md lists as only tested.

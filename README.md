@@ -32,13 +32,22 @@ coach is free, for any round or for the whole show.
 | Left, Right, n | Turn the review's pages, or bring on the next host |
 | ?, q | Show the rules and each habit's odds, or quit |
 
-A capital does the same as its small letter.
+A capital does the same as its small letter, and a key that's held with Alt does nothing.
+
+On a poor link, a key such as an arrow can arrive in parts. So Escape followed by [, O or o,
+together or apart, begins a *split key*. What arrives in the next second, up to and including the
+first letter or ~, is the rest of it and is ignored, though Ctrl-C still quits. The split key itself
+is lost. A key that arrives whole holds nothing up. No rule can always tell this from typing, so it
+has limits:
+- What's delayed for longer than that second is read as typing.
+- So is an Alt key that arrives in two parts, unless they're within 50 ms of each other.
+- A split key's Escape may close the rules or the coach's page.
 
 ## What's proved
 The proofs are about actions, such as marking a door or confirming a guess, and about the numbers
 that the game works out. Three things that they share are only tested:
-- **The keys:** which action each key asks for, and that the game waits behind the rules, behind the
-  coach's page and in a terminal that's too small.
+- **The keys:** which bytes are a key, which action each key asks for, and that the game waits
+  behind the rules, behind the coach's page and in a terminal that's too small.
 - **The drawing:** that the screens show the doors, numbers, grades and flags truly.
 - **The chances behind the odds:** that hosts, prizes and payments are drawn fairly, and how often
   each habit would do just what you saw. A host acts on one of 300 rolls of hidden dice each round,
@@ -131,6 +140,9 @@ on the claims of Stet's own libraries.
 - The keys. Every key that a round or the guess listens for is also typed into shows that differ
   only in their secrets, and the frames are compared, with their colors. Every capital is compared
   with its small letter on each kind of screen, including the one for a terminal that's too small.
+- That Alt keys and split keys play nothing, and that keys work again after a split key's second.
+  Every ASCII key is sent with Alt to each kind of screen, keys and a paste are split at any byte,
+  and drawn runs of keys and pauses are compared with a model of the rule.
 - That the coach's page tells the truth and fits. Its cells, chances, likeliest habits and worths
   are compared with the model, and so is what the summary says of coaching. Doing as the page's
   words say with its cells gives its chances and worths.
@@ -144,6 +156,7 @@ Other arithmetic is checked for overflow as the game runs.
 ## The code
 The rules are in src/wall.stet, habit.stet and show.stet, and only the last holds any secrets. The
 review is worked out in odds.stet, grade.stet and review.stet, and the coach's advice in coach.stet.
-app.stet tracks where the player is, view.stet reads the keys, and the files that end in _view.stet
-draw the screens. Claims stand beside the code that they're about, and the longer proofs are in
-src/proofs/. src/model.tests is the model, which mustn't call the code that it checks.
+app.stet tracks where the player is, keyboard.stet holds back split keys, view.stet reads the keys,
+and the files that end in _view.stet draw the screens. Claims stand beside the code that they're
+about, and the longer proofs are in src/proofs/. src/model.tests is the model, which mustn't call
+the code that it checks.

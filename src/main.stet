@@ -7,7 +7,7 @@ import screen_io { ScreenIo }
 import terminal
 import extra/term_ui as ui
 import ./app { App }
-import ./keyboard { Keyboard }
+import ./keyboard { Filter, KeyFilter, Keyboard }
 import ./view
 
 // A door-picking game that grades your decisions apart from your luck.
@@ -23,7 +23,7 @@ const time_to_stop = 5s
 // Takes over the terminal, runs the view until it ends, and then puts the terminal back.
 fn run_on_screen(edit app: App) -> ui.Ending {
   (ending, received) = terminal.full_screen(time_to_stop, screen => {
-    with ScreenIo = screen.io(), ScreenIo = Keyboard {} {
+    with ScreenIo = screen.io(), Filter = KeyFilter.new(), ScreenIo = Keyboard {} {
       ui.run(
         edit app,
         ui.Options { uses_mouse: false },

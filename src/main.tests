@@ -308,7 +308,7 @@ test "Ctrl-C quits in the middle of a split key, and Ctrl-Alt-C doesn't" {
 }
 
 test "a whole key holds up nothing after it" {
-  key: Text = each(long_keys + ["⎋[7$", "⎋[11^", "⎋[2@", "⎋[34^", "⎋[23$", "⎋t", "⎋4"])
+  key: Text = each(long_keys + ["⎋[7$", "⎋[11^", "⎋[2@", "⎋[34^", "⎋[23$", "⎋[24$", "⎋t", "⎋4"])
   expect play("3/{key}{each("", "/")}4") == play("34")
 }
 
