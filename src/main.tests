@@ -1,6 +1,7 @@
 // These tests run the real main on a fake terminal. Time is simulated, so waiting takes no time.
 import sockets { FakeSignals }
 import system { FakeEnv, FakeLog, FakeStdin, FakeStdout }
+import tasks
 import unix { FakeTerminal }
 import extra/tui
 
@@ -94,8 +95,25 @@ data Outcome { screen: Text, exit_code: u8? }
 // What the player sends, and how long after the last thing.
 type Arrival = (Duration, Text)
 
+// A terminal that takes no output between these times, as on a poor link.
+data StalledStdout { start: MonotonicTime, end: MonotonicTime }
+
+StalledStdout is Stdout {
+  forward write, flush
+
+  fn write_unbuffered(self, data: [u8], more_ms: Int) -> Stdout.write_unbuffered {
+    now = Clock.monotonic()
+    if @start <= now < @end { _ = tasks.sleep(@end - now) }
+    Stdout.write_unbuffered(data, more_ms)
+  }
+}
+
 // Runs the game until it quits, or else until well after the last of these.
-fn play_arrivals(arrivals: [Arrival], seed: Int = 1) -> Outcome {
+fn play_arrivals(
+  arrivals: [Arrival],
+  seed: Int = 1,
+  stall: (Duration, Duration) = (0s, 0s),
+) -> Outcome {
   run_as_written()
   Env.arguments = ["--seed", "{seed}"]
   Stdout.out.clear()
@@ -108,7 +126,10 @@ fn play_arrivals(arrivals: [Arrival], seed: Int = 1) -> Outcome {
 
   Stdin.after(time + 3s, "\x03")
   start = Clock.monotonic()
-  exit_code = main()
+  exit_code = with Stdout = StalledStdout { start: start + stall.0, end: start + stall.1 } {
+    main()
+  }
+
   has_quit = Clock.monotonic() - start < time + 2s
   Outcome { screen: last_screen(), exit_code: if has_quit { exit_code } else { none } }
 }
@@ -317,4 +338,13 @@ test "a paste plays nothing and holds nothing up, wherever it's split" {
   at = each(0..paste.size)
   parts: List<Arrival> = [(200ms, paste[..at]), (each(10ms, 200ms), paste[at..]), (1ms, "34")]
   expect play_arrivals(arrivals_of(" ") + parts) == play("34")
+}
+
+test "a split key's second goes by when its parts arrive, even while the screen is held up" {
+  (script, meant) =
+    each(("3/⎋[/C", "3"), ("3/⎋/OQ", "3"), ("3/⎋[/5/////4", "34"), ("3//⎋[/////4", "34"))
+
+  // The doors begin to roll up at 400 ms, so there's something to draw at each of these times.
+  stall = (each(0ms, 450ms, 590ms, 610ms), 2500ms)
+  expect play_arrivals(arrivals_of(" /{script}"), stall: stall) == play(meant)
 }
