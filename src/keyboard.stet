@@ -1,6 +1,7 @@
 // Stands between the terminal and term_ui, and holds back what that would take for a key that the
 // player never pressed. It works on bytes as they arrive, since term_ui's own wait for the rest of
 // a key starts again with every byte, and so could outlast the second that the rules allow.
+import queue
 import screen_io { ScreenIo }
 import extra/tui { InputParser }
 
@@ -17,17 +18,15 @@ const time_for_rest = 1s
 const paste_start = "\x1b[200~"
 const paste_end = "\x1b[201~"
 
-pub type KeyFilter {
+type KeyFilter {
   // The last bytes to arrive, as many as a paste's marker has.
   recent: List<u8> = [],
   // Until then, what arrives is the rest of a split key.
   deadline: MonotonicTime = MonotonicTime.distant_past(),
 }
 
-pub fn KeyFilter.new() -> KeyFilter { KeyFilter {} }
-
 // Returns what term_ui should read in place of these bytes, which arrived together.
-pub fn KeyFilter.pass(edit self, arrived: [u8], now: MonotonicTime) -> List<u8> {
+fn KeyFilter.pass(edit self, arrived: [u8], now: MonotonicTime) -> List<u8> {
   var passed = List<u8>()
   for at, byte in arrived {
     opens_key = @recent.last() == escape and byte is '[' | 'O' | 'o'
@@ -78,17 +77,32 @@ fn without_alt_escape(bytes: [u8]) -> [u8] {
   if bytes.ends_with([escape, escape]) { bytes.trim_end_chars("\x1b") } else { bytes }
 }
 
-// term_ui's tasks share a Keyboard, and shared state can't wait for input. So the filter has a port
-// of its own.
-pub shared port Filter = KeyFilter { pass }
+// What has been through the filter, until term_ui is ready for it.
+pub shared port Inbox = queue.Queue<List<u8>> { handle }
 
-pub data Keyboard {}
+pub fn new_inbox() -> queue.Queue<List<u8>> { queue.Queue<List<u8>>.new(1024) }
 
-pub Keyboard is ScreenIo {
+fn inbox(take request: queue.Request<List<u8>>) -> queue.Response<List<u8>> {
+  Inbox.handle(request)
+}
+
+// Fills the inbox until the input ends. It needs a task of its own, since term_ui doesn't read
+// while a frame is held up, and a key that came in time would then seem late.
+pub fn listen() {
+  var filter = KeyFilter {}
+  while ScreenIo.read(4096) is :bytes(arrived) {
+    if not queue.put(inbox, filter.pass(arrived, Clock.monotonic())) { return }
+  }
+}
+
+// The terminal as term_ui sees it, with its keys from the inbox.
+pub data FilteredScreen {}
+
+pub FilteredScreen is ScreenIo {
   forward size, palette, is_full_screen, hold, release, draw, write, wait_for_resize, suspend
 
-  fn read(self, max_bytes: Size) -> ScreenIo.read {
-    answer = ScreenIo.read(max_bytes)
-    if answer is :bytes(arrived) { :bytes(Filter.pass(arrived, Clock.monotonic())) } else { answer }
+  // term_ui's parser takes any number of bytes at once.
+  fn read(self, _max_bytes: Size) -> ScreenIo.read {
+    if queue.pop(inbox) is :ok(bytes) { :bytes(bytes) } else { :canceled }
   }
 }

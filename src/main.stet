@@ -4,10 +4,11 @@
 import cli
 import io
 import screen_io { ScreenIo }
+import tasks
 import terminal
 import extra/term_ui as ui
 import ./app { App }
-import ./keyboard { Filter, KeyFilter, Keyboard }
+import ./keyboard { FilteredScreen, Inbox }
 import ./view
 
 // A door-picking game that grades your decisions apart from your luck.
@@ -20,15 +21,21 @@ Options is cli.Cli { seed as "--seed N" }
 // How long the program has to finish after a signal such as SIGTERM.
 const time_to_stop = 5s
 
+fn run_view(edit app: App) -> ui.Ending {
+  with ScreenIo = FilteredScreen {} {
+    ui.run(
+      edit app,
+      ui.Options { uses_mouse: false },
+      (edit draft, edit provider) => with ui.View = edit provider { view.show(edit draft) },
+    )
+  }
+}
+
 // Takes over the terminal, runs the view until it ends, and then puts the terminal back.
 fn run_on_screen(edit app: App) -> ui.Ending {
   (ending, received) = terminal.full_screen(time_to_stop, screen => {
-    with ScreenIo = screen.io(), Filter = KeyFilter.new(), ScreenIo = Keyboard {} {
-      ui.run(
-        edit app,
-        ui.Options { uses_mouse: false },
-        (edit draft, edit provider) => with ui.View = edit provider { view.show(edit draft) },
-      )
+    with ScreenIo = screen.io(), Inbox = keyboard.new_inbox() {
+      tasks.cancel_when(() => run_view(edit app), keyboard.listen)
     }
   })
 

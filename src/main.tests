@@ -49,6 +49,13 @@ test "Ctrl-C isn't a success" {
   expect main() == 130
 }
 
+test "the game ends when its input does" {
+  run_as_written()
+  Stdin.stays_open = false
+  Stdin.after(1s, " 3")
+  expect main() == 130 and Terminal.mode is :normal
+}
+
 test "the terminal is put back after SIGTERM" {
   run_as_written()  // If the signal were lost, the program would rightly keep running.
   Signals.after(1s, :term)

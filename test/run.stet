@@ -60,6 +60,11 @@ fn main() {
     }
   }
 
+  // Neither Alt-q nor an F2 in two parts quits, and many Alt keys and arrows at once mark no door.
+  terminal.add("\x1bq\x1bO".bytes)
+  _ = tasks.sleep(100ms)
+  terminal.add("Q" + "\x1b4\x1b[1;5C".repeat(100) + "33")
+  wait_for(terminal, edit screen, "Door 3 is yours already.")
   terminal.add("q".bytes)
 
   // Read to the end, since it can't end while the terminal's buffer is full.
