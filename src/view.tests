@@ -730,3 +730,21 @@ test "nothing is flagged before the guess, or on any of the coach's pages" {
     _ = press(edit session, edit app, "c{right}")
   }
 }
+
+test "the summary says when Tempter and Angel usually offer a switch" {
+  (seed, case) = each((8, "right"), (10, "wrong"))
+  expect screen_after(plain_show, seed)
+    .contains("The host usually offers a switch if you're {case}.")
+}
+
+test "the list and the rules say so too, and explain usually" {
+  (list, rules) = (screen_after("3"), screen_after("3?"))
+  for text in [list, rules] {
+    expect text.contains("usually offers a switch if you're right")
+    expect text.contains("usually offers a switch if you're wrong")
+    expect not text.lower_ascii().contains("mostly")
+  }
+
+  expect list.contains("Favors: 2 times in 3. Usually: 4 times in 5.")
+  expect rules.contains("Usually: offers 4 times in 5 then, and 1 in 5 otherwise.")
+}
