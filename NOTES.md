@@ -9,7 +9,8 @@
 
 ## Rules that must always hold
 1. The prize never moves during a round, and I'm paid for what's really behind my door.
-2. A host keeps one habit throughout, and behaves just as the list says.
+2. A host keeps one habit throughout, and what the screens say of a habit is true of how that host
+   behaves.
 3. The host never opens my door or the prize's.
 4. The odds are exact, and use only what I had seen when I chose.
 5. A choice is sound if nothing on offer was worth more, whether it won or lost.
@@ -40,7 +41,7 @@
 - Each host's habit is drawn afresh, so two hosts in a row can share one. No name comes up twice in
   one sitting.
 - A host who favors some goats does so 2 times in 3, and settles ties at random. Otherwise they open
-  any goats. "Mostly" means an offer 4 times in 5 in that case, and 1 in 5 in the other.
+  any goats. "Usually" means an offer 4 times in 5 in that case, and 1 in 5 in the other.
 - The payment is drawn each round, in steps of 5, and says nothing about the prize or the habit.
 - Every door is opened after each round, even if you took the payment. So no choice buys more
   information than another, and each is graded by that round's worth alone.

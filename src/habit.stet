@@ -7,16 +7,16 @@ import ./wall { Door, Opening, Round, Scene, door_count, doors }
 type Taste = no_preference | leftmost | rightmost | near_mark | far_from_prize
 
 // When a host offers a switch.
-type Offer = always | mostly_when_right | mostly_when_wrong
+type Offer = always | usually_if_right | usually_if_wrong
 
-pub table Habit | title: Str | taste: Taste    | offer: Offer       | summary: Str {
-  fair          | "Fair"     | :no_preference  | :always            | "opens goats at random"
-  lefty         | "Lefty"    | :leftmost       | :always            | "favors the leftmost goats"
-  righty        | "Righty"   | :rightmost      | :always            | "favors the rightmost goats"
-  lazy          | "Lazy"     | :near_mark      | :always            | "favors goats nearest your door"
-  nervous       | "Nervous"  | :far_from_prize | :always            | "favors goats farthest from the prize"
-  tempter       | "Tempter"  | :no_preference  | :mostly_when_right | "offers a switch mostly when you're right"
-  angel         | "Angel"    | :no_preference  | :mostly_when_wrong | "offers a switch mostly when you're wrong"
+pub table Habit | title: Str | taste: Taste    | offer: Offer      | summary: Str {
+  fair          | "Fair"     | :no_preference  | :always           | "opens goats at random"
+  lefty         | "Lefty"    | :leftmost       | :always           | "favors the leftmost goats"
+  righty        | "Righty"   | :rightmost      | :always           | "favors the rightmost goats"
+  lazy          | "Lazy"     | :near_mark      | :always           | "favors goats nearest your door"
+  nervous       | "Nervous"  | :far_from_prize | :always           | "favors goats farthest from the prize"
+  tempter       | "Tempter"  | :no_preference  | :usually_if_right | "usually offers a switch if you're right"
+  angel         | "Angel"    | :no_preference  | :usually_if_wrong | "usually offers a switch if you're wrong"
 }
 
 // A host follows their taste 2 times in 3, and otherwise opens any goats.
@@ -26,14 +26,14 @@ const taste_hits = 2
 // A host picks among 1, 2, 4 or 10 openings, and each of those divides this evenly.
 pub const pick_sides = 20
 
-// A host who mostly offers in one case does so 4 times in 5 then, and 1 in 5 in the other.
+// A host who usually offers in one case does so 4 times in 5 then, and 1 in 5 in the other.
 pub const offer_sides = 5
 const likely_offers = 4
 const unlikely_offers = 1
 
 // Those odds as the screens give them.
 pub const favors_odds: Text = "{taste_hits} times in {taste_sides}"
-pub const mostly_odds: Text = "{likely_offers} times in {offer_sides}"
+pub const usually_odds: Text = "{likely_offers} times in {offer_sides}"
 pub const otherwise_odds: Text = "{unlikely_offers} in {offer_sides}"
 
 type TasteRoll = Int where 0 <= it < taste_sides
@@ -109,11 +109,11 @@ fn Taste.is_ignored_by(self, opening: Opening, prize: Door, marked: Door) -> Boo
 
 // How many sides of the offer's die lead to an offer.
 table offer_hits(offer: Offer, is_right: Bool) -> Int {
-  :always            | _     => offer_sides
-  :mostly_when_right | true  => likely_offers
-  :mostly_when_right | false => unlikely_offers
-  :mostly_when_wrong | true  => unlikely_offers
-  :mostly_when_wrong | false => likely_offers
+  :always           | _     => offer_sides
+  :usually_if_right | true  => likely_offers
+  :usually_if_right | false => unlikely_offers
+  :usually_if_wrong | true  => unlikely_offers
+  :usually_if_wrong | false => likely_offers
 }
 
 // Whether the list of habits says that this host would rather show one goat than another.
@@ -201,8 +201,8 @@ pub fn Habit.is_broken_in(self, round: Round) -> Bool {
   (scene, prize) = (round.scene, round.prize)
   match @offer {
     :always => @taste.is_ignored_by(scene.opened, prize, scene.marked)
-    :mostly_when_right => scene.offers_switch != (prize == scene.marked)
-    :mostly_when_wrong => scene.offers_switch == (prize == scene.marked)
+    :usually_if_right => scene.offers_switch != (prize == scene.marked)
+    :usually_if_wrong => scene.offers_switch == (prize == scene.marked)
   }
 }
 

@@ -1,6 +1,6 @@
 // The rules, with every number that the odds depend on. The game opens on this screen.
 import extra/tui { Frame }
-import ./habit { Habit, favors_odds, mostly_odds, otherwise_odds }
+import ./habit { Habit, favors_odds, otherwise_odds, usually_odds }
 import ./paint
 import ./review { coach_price }
 import ./wall { prize_coins }
@@ -13,7 +13,7 @@ const how_to_play: Text = """
 
 const small_print: Text = """
   Favors: does so {favors_odds}, and otherwise opens goats at random. Ties are
-  settled at random. Mostly: offers {mostly_odds} then, and {otherwise_odds} otherwise.
+  settled at random. Usually: offers {usually_odds} then, and {otherwise_odds} otherwise.
   Tempter and Angel open goats at random. The others always offer a switch.
   The payment, and the host's looks and patter, tell you nothing.
   """

@@ -58,17 +58,17 @@ fn offer_share(host: Habit, is_right: Bool) -> Fraction {
 
 test "a host offers a switch as often as the help and the legend say" {
   host = each(Habit.all)
-  if not host.summary.starts_with("offers a switch mostly") {
+  if not host.summary.starts_with("usually offers a switch") {
     expect offer_share(host, true) == Fraction(1, 1) and offer_share(host, false) == Fraction(1, 1)
     return
   }
 
-  is_right = host.summary.ends_with("when you're right")
+  is_right = host.summary.ends_with("if you're right")
   (often, seldom) = (offer_share(host, is_right), offer_share(host, not is_right))
   expect help().contains(
-    "Mostly: offers {times(often)} then, and {seldom.numerator} in {seldom.denominator} otherwise."
+    "Usually: offers {times(often)} then, and {seldom.numerator} in {seldom.denominator} otherwise."
   )
-  expect legend().contains("Mostly: {times(often)}.")
+  expect legend().contains("Usually: {times(often)}.")
 }
 
 // How often a summary's words about offers come true, as a player would read them. "Mostly when"

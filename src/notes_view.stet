@@ -1,6 +1,6 @@
 // What the player reasons from: the list of habits, and a notebook of the rounds so far.
 import extra/tui { Frame, Style }
-import ./habit { Habit, favors_odds, mostly_odds }
+import ./habit { Habit, favors_odds, usually_odds }
 import ./paint
 import ./show { round_count }
 import ./wall { Door, Round, Scene, doors }
@@ -17,7 +17,7 @@ pub fn draw_habits(edit frame: Frame, is_numbered: Bool) {
     frame.append(host.summary, paint.plain)
   }
 
-  frame.put(4, legend_row, "Favors: {favors_odds}. Mostly: {mostly_odds}.", paint.faint)
+  frame.put(4, legend_row, "Favors: {favors_odds}. Usually: {usually_odds}.", paint.faint)
 }
 
 // Makes one of the listed habits stand out.
