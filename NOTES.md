@@ -1,11 +1,7 @@
 # Notes
 
 ## Open questions about the spec
-- Is it enough to flag out-of-character rounds in the review? The ticket asks for the flag "in the
-  notebook", but a flag depends on the real habit. In the notebook beside the doors it would give
-  that away before the guess (rule 6), and on the coach's pages it would be something that I hadn't
-  seen (rule 10). So those notebooks have none. That includes the coach's page for the whole show,
-  which stands at the moment of the guess, though it could have flags without spoiling anything.
+None.
 
 ## Rules that must always hold
 1. The prize never moves during a round, and I'm paid for what's really behind my door.
@@ -82,8 +78,9 @@
   Tempter did by offering a switch when your mark was wrong or withholding it when it was right, and
   Angel the other way around. Fair never does.
 - On the summary and on its own page of the review, such a round's row has a ! straight after its
-  yes or no. Just the screens that show a flag say "! out of character". Nothing is flagged before
-  the guess, or on any of the coach's pages.
+  yes or no. Just the screens that show a flag say "! out of character". Flags belong in the review
+  alone: the notebook beside the doors has none, and nor has any of the coach's pages, the whole
+  show's too.
 - Under the guess, the summary says in how many rounds the host was out of character, or that they
   never were.
 - Worths are shown rounded to hundredths of a coin, and totals and the letter use those amounts. A
@@ -98,5 +95,5 @@
 - A split key begins when its [, O or o arrives, however long after the Escape that is. Another that
   begins within its second has a second of its own, and a whole key that comes then is lost.
 - Pasted text is ignored, even if the terminal's marks around it are split.
-- Nothing is saved, and q quits at once.
+- Nothing is saved. q, n and c act at once, and don't ask first.
 - Tests are enough for what README.md lists as only tested.
