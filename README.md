@@ -42,6 +42,7 @@ has limits:
 - What's delayed for longer than that second is read as typing.
 - So is an Alt key that arrives in two parts, unless they're within 50 ms of each other.
 - A split key's Escape may close the rules or the coach's page.
+- A paste that never ends swallows later keys, Ctrl-C among them.
 
 ## What's proved
 The proofs are about actions, such as marking a door or confirming a guess, and about the numbers
