@@ -2,31 +2,29 @@
 // games that have different secrets, but whose hosts happen to act alike, and compare every frame,
 // with its colors.
 import random
-import extra/term_ui as ui
 import extra/tui { Run }
 import ./app { Action, App }
+import ./driver { Game }
 import ./habit { Habit }
 import ./samples
 import ./show { Show }
-import ./view
 import ./wall { Choice, Door, Round, Scene, doors }
 
 // A frame, the keys that it listens for, and how long it is until the next.
 data Sight { runs: List<List<Run>>, keys: List<tui.Event>, wait: Duration? }
 
-type Game { app: App, session: ui.Session = ui.Session.new((80, 24)) }
+// All that's seen after typing this key, until the doors have stopped moving.
+fn sights(edit game: Game, key: Str) -> List<Sight> {
+  var seen = List<Sight>()
+  _ = game.watch(key, (frame, session) => {
+    seen.push(Sight {
+      runs: frame.runs(),
+      keys: session.active_events(),
+      wait: session.next_timeout(),
+    })
+  })
 
-// Returns all that's seen after typing this key, until the doors have stopped moving.
-fn Game.press(edit self, key: Str) -> List<Sight> {
-  @session.send_keys(key)
-  var sights = List<Sight>()
-  loop {
-    frame =
-      @session.render((edit provider) => with ui.View = edit provider { view.show(edit @app) })
-    wait = @session.next_timeout()
-    sights.push(Sight { runs: frame.runs(), keys: @session.active_events(), wait })
-    @session.advance(wait else return sights)
-  }
+  seen
 }
 
 // Marks the door, looks at the rules, and tries every switch that will be refused.
@@ -48,7 +46,9 @@ fn keys_for(round: Round) -> Text {
 fn check_alike(seed: Int, take first: Show, take second: Show, keys: Str) {
   var one = Game { app: app.with_show(seed, first) }
   var other = Game { app: app.with_show(seed, second) }
-  for key in " {keys}".chars { expect one.press("{key}") == other.press("{key}") }
+  for key in " {keys}".chars {
+    expect sights(edit one, "{key}") == sights(edit other, "{key}")
+  }
 }
 
 // The show that `samples.random_rounds` plays.
@@ -97,11 +97,11 @@ fn moves(game: App) -> (List<(Door, Choice)>, Door?, Habit?) {
 // same move in both games, and if it makes none, they have to look the same.
 fn check_every_key(first: App, second: App) {
   var idle = Game { app: first }
-  for event in idle.press("")[0].keys {
+  for event in sights(edit idle, "")[0].keys {
     var one = Game { app: first }, other = Game { app: second }
     one.session.send_event(event)
     other.session.send_event(event)
-    is_alike = one.press("") == other.press("")
+    is_alike = sights(edit one, "") == sights(edit other, "")
     expect moves(one.app) == moves(other.app)
     expect is_alike or moves(one.app) != moves(first)
   }
@@ -171,12 +171,12 @@ test "a round's coach's page is the same in the review, whatever the secrets and
   (past, scene) = (rounds[..at], rounds[at].scene)
   reviewed = actions_for(rounds) + [:pick_habit(:fair), :confirm_guess, :turn_to(at + 1)]
   var later = Game { app: game_after(seed, real_show(seed), reviewed) }
-  page = later.press("c")
+  page = sights(edit later, "c")
 
   for prize in scene.shut_doors() {
     twins = Habit.all.filter_map(host => show.lookalike(host, past, (scene, prize), seed))
     twin = rng.choice(twins) else panic("Tempter can do anything")
     var during = Game { app: game_after(seed, twin, actions_for(rounds)[..3 * at + 1]) }
-    expect during.press("c") == page
+    expect sights(edit during, "c") == page
   }
 }

@@ -1,29 +1,9 @@
 import random
 import ./app { Stage }
+import ./driver { Game, screen_after }
 import ./review { Review }
 import ./show as shows { Record }
 import ./wall { Choice, Door, Round, Scene }
-
-// A Session runs the view with no terminal.
-
-fn render(edit session: ui.Session, edit app: App) -> Text {
-  session.render((edit provider) => with ui.View = edit provider { show(edit app) }).text()
-}
-
-// Returns the text on the screen after the rules are closed and these keys are typed.
-fn screen_after(keys: Str, seed: Int = 1, size: (Int, Int) = (80, 24)) -> Text {
-  var app = App.new(seed), session = ui.Session.new(size)
-  session.send_keys(" {keys}")
-  var text = render(edit session, edit app)
-
-  // Let the doors finish opening.
-  while session.next_timeout() is some(wait) {
-    session.advance(wait)
-    text = render(edit session, edit app)
-  }
-
-  text
-}
 
 // With seed 1 and door 3 marked, the host opens 1, 2 and 6, and the prize is behind 4.
 
@@ -75,12 +55,11 @@ test "the notebook shows a prize only once its round is over" {
 }
 
 test "the game waits while the terminal is too small" {
-  var app = App.new(1), session = ui.Session.new(each((79, 24), (80, 23)))
-  session.send_keys(" 3s")
-  expect render(edit session, edit app).contains("at least 80 by 24")
-  session.resize((80, 24))
-  expect render(edit session, edit app) == screen_after("?")
-  expect app.stage is :marking
+  var game = Game(1, each((79, 24), (80, 23)))
+  expect game.glance(" 3s").text().contains("at least 80 by 24")
+  game.session.resize((80, 24))
+  expect game.glance().text() == screen_after("?")
+  expect game.app.stage is :marking
 }
 
 test "a larger terminal has the game in its middle" {
@@ -88,12 +67,13 @@ test "a larger terminal has the game in its middle" {
 }
 
 test "no run of keys breaks the game" (seed: Int, picks: List<u8>) {
-  var app = App.new(seed), session = ui.Session.new((80, 24))
-  _ = render(edit session, edit app)
+  var game = Game(seed)
+  _ = game.glance()
   for pick in picks.first_items(150) {
-    events = session.active_events().filter(event => event is not :key(:char('q' | 'Q'), :plain))
-    session.send_event(events[pick % events.size])
-    expect render(edit session, edit app).contains("quit")
+    events =
+      game.session.active_events().filter(event => event is not :key(:char('q' | 'Q'), :plain))
+    game.session.send_event(events[pick % events.size])
+    expect game.glance().text().contains("quit")
   }
 }
 
@@ -118,9 +98,8 @@ test "at the guess, the doors and the notebook are at once as the sixth round en
   ended = screen_after(keys, seed)
 
   // No time passes, so the sixth round's doors haven't begun to roll up.
-  var app = App.new(seed), session = ui.Session.new((80, 24))
-  session.send_keys(" {keys} ")
-  text = render(edit session, edit app)
+  var game = Game(seed)
+  text = game.glance(" {keys} ").text()
   expect text.lines()[1..11] == ended.lines()[1..11]
   for row in 13..22 { expect text.lines()[row].ends_with(ended.lines()[row][4..]) }
 }
@@ -177,13 +156,13 @@ test "the pick survives a look at the rules, where y does nothing" {
 }
 
 test "the pick survives a terminal that's too small, where y does nothing" {
-  var app = App.new(7), session = ui.Session.new((80, 24))
-  _ = press(edit session, edit app, " {whole_show}3")
-  session.resize(each((79, 24), (80, 23)))
-  expect press(edit session, edit app, "y5y")[0].contains("at least 80 by 24")
-  session.resize((80, 24))
-  check_picked(render(edit session, edit app), :righty)
-  expect press(edit session, edit app, "y")[7].contains("You named Righty:")
+  var game = Game(7)
+  _ = game.press(" {whole_show}3")
+  game.session.resize(each((79, 24), (80, 23)))
+  expect game.press("y5y").lines()[0].contains("at least 80 by 24")
+  game.session.resize((80, 24))
+  check_picked(game.glance().text(), :righty)
+  expect game.press("y").lines()[7].contains("You named Righty:")
 }
 
 test "the pick isn't carried over to the next host" {
@@ -194,11 +173,9 @@ test "the pick isn't carried over to the next host" {
 }
 
 test "the same host stands by the doors all through a show" (seed: Int) {
-  var app = App.new(seed), session = ui.Session.new((80, 24))
-  hat_and_name = press(edit session, edit app, " ")[10]
-  for key in whole_show.chars {
-    expect press(edit session, edit app, "{key}")[10] == hat_and_name
-  }
+  var game = Game(seed)
+  hat_and_name = game.press(" ").lines()[10]
+  for key in whole_show.chars { expect game.press("{key}").lines()[10] == hat_and_name }
 }
 
 test "the next host starts afresh" {
@@ -218,10 +195,9 @@ test "a game can be played with Caps Lock on" {
 // The frame, the stage and whether the game has quit, once this key is typed into a copy of
 // `start`.
 fn outcome_of(key: Char, start: App, size: (Int, Int)) -> (List<List<tui.Run>>, Stage, Bool) {
-  var app = start, session = ui.Session.new(size)
-  session.send_keys("{key}")
-  frame = session.render((edit provider) => with ui.View = edit provider { show(edit app) })
-  (frame.runs(), app.stage, session.has_quit())
+  var game = Game { app: start, session: ui.Session.new(size) }
+  frame = game.glance("{key}")
+  (frame.runs(), game.app.stage, game.session.has_quit())
 }
 
 test "every capital does just what its small letter does, on every screen" {
@@ -240,13 +216,13 @@ test "every capital does just what its small letter does, on every screen" {
     "{reviewing}2",
     "{reviewing}c",
   )
-  var app = App.new(7), session = ui.Session.new((80, 24))
-  _ = press(edit session, edit app, keys)
+  var game = Game(7)
+  _ = game.press(keys)
 
   size = each((80, 24), (60, 20))
   for letter in "abcdefghijklmnopqrstuvwxyz".chars {
-    outcome = outcome_of(letter.upper_ascii(), app, size)
-    expect outcome == outcome_of(letter, app, size)
+    outcome = outcome_of(letter.upper_ascii(), game.app, size)
+    expect outcome == outcome_of(letter, game.app, size)
     expect outcome.2 == (letter == 'q')
   }
 }
@@ -312,21 +288,18 @@ test "a show opens on the same screen wherever the prize is, apart from who's ho
 }
 
 test "doors roll up a row at a time" {
-  var app = App.new(1), session = ui.Session.new((80, 24))
-  session.send_keys(" 3")
-  expect render(edit session, edit app).count("    V    ") == 0
-  session.advance(60ms)
-  text = render(edit session, edit app)
+  var game = Game(1)
+  expect game.glance(" 3").text().count("    V    ") == 0
+  game.session.advance(60ms)
+  text = game.glance().text()
   expect text.count("    V    ") == 3 and text.count("(Y)") == 0
 }
 
 test "a key isn't lost if it comes just as the doors move" {
-  var app = App.new(1), session = ui.Session.new((80, 24))
-  session.send_keys(" 3")
-  _ = render(edit session, edit app)
-  session.advance(60ms)
-  session.send_keys("t")
-  expect render(edit session, edit app).contains("Here are your 30 coins.")
+  var game = Game(1)
+  _ = game.glance(" 3")
+  game.session.advance(60ms)
+  expect game.glance("t").text().contains("Here are your 30 coins.")
 }
 
 test "when no switch is offered, the screen says so, and one can't be made" {
@@ -339,18 +312,6 @@ test "when no switch is offered, the screen says so, and one can't be made" {
   expect wall.doors.any(
     door => screen_after("3{door}", seed).contains("I'm not offering a switch.")
   )
-}
-
-// Types a key, and returns the rows of the screen once the doors have finished opening.
-fn press(edit session: ui.Session, edit app: App, key: Str) -> List<Text> {
-  session.send_keys(key)
-  _ = render(edit session, edit app)
-  while session.next_timeout() is some(wait) {
-    session.advance(wait)
-    _ = render(edit session, edit app)
-  }
-
-  render(edit session, edit app).lines().map(line => "{line}")
 }
 
 // The doors on which this row of the screen has this mark.
@@ -370,10 +331,10 @@ fn notebook_line(scene: Scene, prize: Door?) -> Text {
 }
 
 // Plays one round at random, and checks the screens against where the prize was dealt.
-fn play_round(edit session: ui.Session, edit app: App, edit rng: random.Rng, prize: Door) -> Round {
-  (marked, line) = (1 + rng.below(6), 15 + app.show.rounds.size)
-  asking = press(edit session, edit app, "{marked}")
-  scene = app.show.scene else panic("a door was marked")
+fn play_round(edit game: Game, edit rng: random.Rng, prize: Door) -> Round {
+  (marked, line) = (1 + rng.below(6), 15 + game.app.show.rounds.size)
+  asking = game.press("{marked}").lines()
+  scene = game.app.show.scene else panic("a door was marked")
   open = doors_with(asking[4], "(o o)")
   expect open == [scene.opened.left, scene.opened.middle, scene.opened.right]
   expect not open.has(prize) and not open.has(marked)
@@ -390,8 +351,8 @@ fn play_round(edit session: ui.Session, edit app: App, edit rng: random.Rng, pri
   }
 
   won = if choice is :take_payment { scene.payment } else if yours.has(prize) { 100 } else { 0 }
-  coins = app.show.winnings() + won
-  reveal_rows = press(edit session, edit app, key)
+  coins = game.app.show.winnings() + won
+  reveal_rows = game.press(key).lines()
   expect doors_with(reveal_rows[4], "|100|") == [prize]
   expect doors_with(reveal_rows[4], "(o o)") == doors.filter(door => door != prize)
   expect doors_with(reveal_rows[8], "YOURS") == yours
@@ -399,30 +360,30 @@ fn play_round(edit session: ui.Session, edit app: App, edit rng: random.Rng, pri
   expect reveal_rows[0].ends_with("Round {line - 14} of 6   Coins {coins}")
   expect reveal_rows[line].ends_with(notebook_line(scene, prize))
 
-  _ = press(edit session, edit app, " ")
+  _ = game.press(" ")
   Round { scene, choice, prize }
 }
 
 test "two shows in a row are drawn as they were dealt, and reviewed as they were played" (
   seed: Int,
 ) {
-  var app = App.new(seed), session = ui.Session.new((80, 24)), rng = random.new(seed)
-  _ = press(edit session, edit app, " ")
+  var game = Game(seed), rng = random.new(seed)
+  _ = game.press(" ")
   for _ in 0..2 {
-    (prizes, habit) = (shows.prizes(app.show), shows.true_habit(app.show))
-    rounds = prizes.map(prize => play_round(edit session, edit app, edit rng, prize))
+    (prizes, habit) = (shows.prizes(game.app.show), shows.true_habit(game.app.show))
+    rounds = prizes.map(prize => play_round(edit game, edit rng, prize))
     guess = rng.below(7)
-    summary = press(edit session, edit app, "{guess + 1}y")
-    expect app.stage == :reviewing(Review(Record { rounds, guess: Habit.all[guess], habit }))
+    summary = game.press("{guess + 1}y").lines()
+    expect game.app.stage == :reviewing(Review(Record { rounds, guess: Habit.all[guess], habit }))
     for at, round in rounds {
       sketch = notebook_line(round.scene, round.prize)
       expect summary[10 + at].contains(sketch)
-      expect press(edit session, edit app, "{at + 1}")[3].contains(sketch)
+      expect game.press("{at + 1}").lines()[3].contains(sketch)
     }
 
     expect summary[6].contains(habit.title)
       and summary[7].contains("You named {Habit.all[guess].title}")
-    _ = press(edit session, edit app, "n")
+    _ = game.press("n")
   }
 }
 
@@ -481,29 +442,30 @@ const escape: tui.Event = :key(:escape, :plain)
 test "the coach's page takes only its own keys, and goes back to just where it was opened" {
   start: Text =
     each("3cc", "3cc4", "{best_rounds(6)}5y", "{best_rounds(6)}5y4", "{best_rounds(6)}5y6 ")
-  var app = App.new(7), session = ui.Session.new((80, 24))
-  before = press(edit session, edit app, " {start}")
-  page = press(edit session, edit app, "c")
-  expect page[0].contains("Coach: ") and page[23].trim() == "Space  back   ?  rules   q  quit"
+  var game = Game(7)
+  before = game.press(" {start}")
+  page = game.press("c")
+  expect page.lines()[0].contains("Coach: ")
+    and key_line(page) == "Space  back   ?  rules   q  quit"
 
-  place = place_in(app)
+  place = place_in(game.app)
   for key in u8('!')..=u8('~') {
     if "cCqQ?".has(key) { continue }
-    expect press(edit session, edit app, "{Char(key)}") == page and place_in(app) == place
+    expect game.press("{Char(key)}") == page and place_in(game.app) == place
   }
 
-  expect press(edit session, edit app, "{left}{right}{right}\t") == page and place_in(app) == place
-  expect press(edit session, edit app, "?c")[0].contains("How to play")
-  expect press(edit session, edit app, " ") == page
+  expect game.press("{left}{right}{right}\t") == page and place_in(game.app) == place
+  expect game.press("?c").lines()[0].contains("How to play")
+  expect game.press(" ") == page
   for key in ["c", "C", " ", "\r"] {
-    expect press(edit session, edit app, key) == before
-    expect press(edit session, edit app, "c") == page
+    expect game.press(key) == before
+    expect game.press("c") == page
   }
 
-  session.send_event(escape)
-  expect press(edit session, edit app, "") == before
-  _ = press(edit session, edit app, "cq")
-  expect session.has_quit()
+  game.session.send_event(escape)
+  expect game.press("") == before
+  _ = game.press("cq")
+  expect game.session.has_quit()
 }
 
 fn key_line(text: Str) -> Text { text.lines()[23].trim() }
@@ -574,30 +536,30 @@ test "the price is added to the worth given up" {
 }
 
 test "before a mark, after a choice, at the guess and during the rules, c does nothing" {
-  var app = App.new(7), session = ui.Session.new((80, 24))
+  var game = Game(7)
   keys = best_choices.map(choice => "3?? {choice} ").join("")
   for key in " {keys}5y".chars {
-    if app.shows_help or app.stage is not :choosing(_) {
-      before = press(edit session, edit app, "")
-      expect press(edit session, edit app, "c") == before and not before[23].contains("coach")
+    if game.app.shows_help or game.app.stage is not :choosing(_) {
+      before = game.press("")
+      expect game.press("c") == before and not key_line(before).contains("coach")
     }
 
-    _ = press(edit session, edit app, "{key}")
+    _ = game.press("{key}")
   }
 
-  summary = render(edit session, edit app)
+  summary = game.glance().text()
   expect summary == best_review("") and summary.contains("Decisions  A+ ")
   expect not summary.contains("Coaching") and not summary.contains("*")
 }
 
 test "in a terminal that's too small, c neither opens the coach's page nor closes it" {
   start = each("3", "3c")
-  var app = App.new(7), session = ui.Session.new((80, 24))
-  _ = press(edit session, edit app, " {start}")
-  session.resize(each((79, 24), (80, 23)))
-  expect press(edit session, edit app, "c")[0].contains("at least 80 by 24")
-  session.resize((80, 24))
-  expect render(edit session, edit app) == screen_after(start, seed: 7)
+  var game = Game(7)
+  _ = game.press(" {start}")
+  game.session.resize(each((79, 24), (80, 23)))
+  expect game.press("c").lines()[0].contains("at least 80 by 24")
+  game.session.resize((80, 24))
+  expect game.glance().text() == screen_after(start, seed: 7)
 }
 
 test "the next host starts with no coached round, and the coach can rule habits out" {
@@ -627,28 +589,27 @@ test "asking at any moment changes only the price, in this show and the next" (s
   set_time_limit(120s)
 
   var rng = random.new(seed)
-  var asker = App.new(seed), loner = App.new(seed)
-  var session = ui.Session.new((80, 24)), other = ui.Session.new((80, 24))
-  expect press(edit session, edit asker, " ") == press(edit other, edit loner, " ")
+  var asker = Game(seed), loner = Game(seed)
+  expect asker.press(" ") == loner.press(" ")
   for _ in 0..2 {
     var coached = List<Int>()
     keys = List.filled_by(6, _ => "{1 + rng.below(6)}{["s", "t"][rng.below(2)]} ").join("")
     for at, key in "{keys}1y".char_list() {
       for _ in 0..rng.below(3) {
-        if not press(edit session, edit asker, "c")[0].contains("Coach: ") { continue }
-        _ = press(edit session, edit asker, "c")
+        if not asker.press("c").lines()[0].contains("Coach: ") { continue }
+        _ = asker.press("c")
         _ = coached.push_unique(at / 3 + 1)
       }
 
-      rows = press(edit session, edit asker, "{key}")
-      usual = press(edit other, edit loner, "{key}")
+      rows = asker.press("{key}")
+      usual = loner.press("{key}")
       if key != 'y' { expect rows == usual }
     }
 
-    :reviewing(review) = asker.stage else panic("the guess was made")
-    expect loner.stage == :reviewing(Review { ..review, coached: [false; 6] })
-    expect starred(render(edit session, edit asker)) == coached
-    expect press(edit session, edit asker, "cc3ccn") == press(edit other, edit loner, "n")
+    :reviewing(review) = asker.app.stage else panic("the guess was made")
+    expect loner.app.stage == :reviewing(Review { ..review, coached: [false; 6] })
+    expect starred(asker.press("")) == coached
+    expect asker.press("cc3ccn") == loner.press("n")
   }
 }
 
@@ -718,16 +679,14 @@ test "a round can be both coached and flagged" {
 }
 
 test "nothing is flagged before the guess, or on any of the coach's pages" {
-  var app = App.new(each(1, 5, 8, 10)), session = ui.Session.new((80, 24))
-  for key in " {"3cct ".repeat(6)}1".chars {
-    expect has_no_flag(press(edit session, edit app, "{key}").join("\n"))
-  }
+  var game = Game(each(1, 5, 8, 10))
+  for key in " {"3cct ".repeat(6)}1".chars { expect has_no_flag(game.press("{key}")) }
 
-  expect not has_no_flag(press(edit session, edit app, "y").join("\n"))
+  expect not has_no_flag(game.press("y"))
   for _ in 0..=last_page {
-    page = press(edit session, edit app, "c")
-    expect page[0].contains("Coach: ") and has_no_flag(page.join("\n"))
-    _ = press(edit session, edit app, "c{right}")
+    page = game.press("c")
+    expect page.lines()[0].contains("Coach: ") and has_no_flag(page)
+    _ = game.press("c{right}")
   }
 }
 
