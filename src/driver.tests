@@ -37,3 +37,32 @@ pub fn screen_after(keys: Str, seed: Int = 1, size: (Int, Int) = (80, 24)) -> Te
   var game = Game(seed, size)
   game.press(" {keys}")
 }
+
+pub const left = "\x1b[D"
+pub const right = "\x1b[C"
+
+// These mark door 3 in every round, and then take the payment, or stay.
+pub const six_rounds = "3t 3t 3t 3t 3t 3t "
+pub const six_stays = "3s 3s 3s 3s 3s 3s "
+
+// This goes on to name Fair, which opens the review.
+pub const to_review: Text = "{six_rounds}1y"
+
+// The keys that lead from the first round to each kind of screen.
+pub const every_screen: List<Text> = [
+  "",
+  "?",
+  "3",
+  "3?",
+  "3c",
+  "3s",
+  "3t",
+  six_rounds,
+  "{six_rounds}1",
+  "{six_rounds}1?",
+  to_review,
+  "{to_review}c",
+  "{to_review}2",
+  "{to_review}2c",
+  "{to_review}6 ",
+]

@@ -4,6 +4,7 @@ import system { FakeEnv, FakeLog, FakeStdin, FakeStdout }
 import tasks
 import unix { FakeTerminal }
 import extra/tui
+import ./driver { every_screen, six_rounds, six_stays, to_review }
 
 with Env = FakeEnv.new(),
   Log = FakeLog.new(),
@@ -78,7 +79,7 @@ test "--seed chooses the game" with Env = FakeEnv { arguments: ["--seed", "1"] }
 // All that's drawn in a sitting of six rounds.
 fn sitting() -> List<u8> {
   start = Stdout.out.size
-  Stdin.after(1s, " " + "3s ".repeat(6))
+  Stdin.after(1s, " {six_stays}")
   Stdin.after(2s, "q")
   expect main() == 0
   copy Stdout.out[start..]
@@ -149,8 +150,6 @@ fn arrivals_of(script: Str) -> List<Arrival> {
 // Leaves the rules, and plays a script.
 fn play(script: Str, seed: Int = 1) -> Outcome { play_arrivals(arrivals_of(" /{script}"), seed) }
 
-const six_rounds = "3t 3t 3t 3t 3t 3t "
-
 test "Alt keys don't play a round" {
   expect play("⎋3") == play("")
 
@@ -163,7 +162,7 @@ test "Alt keys don't pick, guess or leave the summary" {
   expect play("{six_rounds}/⎋2") == play(six_rounds)
   expect play("{six_rounds}/1/⎋y") == play("{six_rounds}1")
   outcome = play("{six_rounds}/1/y/⎋n/⎋\r")
-  expect outcome == play("{six_rounds}1y") and outcome.screen.contains("Review: summary")
+  expect outcome == play(to_review) and outcome.screen.contains("Review: summary")
 }
 
 test "Alt-q doesn't quit in a terminal that's too small, and q does" {
@@ -177,21 +176,6 @@ test "Escape by itself goes back from the rules and the coach's page" {
   expect play("3/c/⎋/4").screen.contains("Coins 100")
 }
 
-// The keys that lead from the first round to each kind of screen.
-const screens: List<Text> = [
-  "",
-  "?",
-  "3",
-  "3?",
-  "3c",
-  "3t",
-  six_rounds,
-  "{six_rounds}1",
-  "{six_rounds}1y",
-  "{six_rounds}1y2",
-  "{six_rounds}1y2c",
-]
-
 // All that's drawn if these come once the doors are still. It shows even a change that's undone.
 fn drawn_after(start: Str, arrivals: [Arrival]) -> Text {
   expect play_arrivals(arrivals_of(" /{start}///") + arrivals).exit_code is none
@@ -200,7 +184,7 @@ fn drawn_after(start: Str, arrivals: [Arrival]) -> Text {
 
 test "no key that's held with Alt does anything, on any screen" {
   (Terminal.columns, Terminal.rows) = each((80, 24), (60, 20))
-  start = each(screens)
+  start = each(every_screen)
 
   // Most terminals put an Escape before the key, and some say Alt inside a key's sequence.
   keys = List.filled_by(128, code => "{Char(u8(code))}") + ["é", "\x1b[C", "\x1b[D", "\x1bOM"]
@@ -226,7 +210,7 @@ test "a split key that never ends is given up, and a plain [ holds nothing up" {
 }
 
 test "two whole Rights that arrive together turn two pages" {
-  expect play("{six_rounds}1y/⎋[C⎋[C").screen.contains("Page 3 of 8")
+  expect play("{to_review}/⎋[C⎋[C").screen.contains("Page 3 of 8")
 }
 
 // Keys of several bytes, as xterm, rxvt, the Linux console and a keypad send them.
@@ -243,7 +227,7 @@ table Delay | length: Duration {
   very_late | 240ms
 }
 
-type ScreenIndex = Int where 0 <= it < screens.size
+type ScreenIndex = Int where 0 <= it < every_screen.size
 type KeyIndex = Int where 0 <= it < long_keys.size
 
 test "however a key is split, no part of it is a key, and the next key works" (
@@ -253,7 +237,7 @@ test "however a key is split, no part of it is a key, and the next key works" (
 ) {
   set_time_limit(120s)
 
-  (start, key) = (screens[screen], long_keys[long_key])
+  (start, key) = (every_screen[screen], long_keys[long_key])
   var parts = arrivals_of("⎋")
   for at, rest in key[1..].char_list() {
     if delays[at] is not :together { parts.push((delays[at].length, "")) }
@@ -314,9 +298,8 @@ test "a split key takes just what arrives in its second, up to a letter or ~" (
   set_time_limit(120s)
 
   // In the review, most keys show, and none ends it.
-  review = "{six_rounds}1y"
-  expect drawn_after(review, pieces.map(((pause, piece)) => (100ms * pause, "{piece.text}")))
-    == drawn_after(review, keys_among(pieces).map(key => (2s, "{key.text}")))
+  expect drawn_after(to_review, pieces.map(((pause, piece)) => (100ms * pause, "{piece.text}")))
+    == drawn_after(to_review, keys_among(pieces).map(key => (2s, "{key.text}")))
 }
 
 // Marks door 3, and begins a split key in one of the ways that it can begin.

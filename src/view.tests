@@ -1,6 +1,6 @@
 import random
 import ./app { Stage }
-import ./driver { Game, screen_after }
+import ./driver { Game, every_screen, left, right, screen_after, six_rounds, six_stays, to_review }
 import ./review { Review }
 import ./show as shows { Record }
 import ./wall { Choice, Door, Round, Scene }
@@ -77,17 +77,14 @@ test "no run of keys breaks the game" (seed: Int, picks: List<u8>) {
   }
 }
 
-// Marks door 3 and stays, six times.
-const whole_show = "3s 3s 3s 3s 3s 3s "
-
 test "after six rounds, the player names the habit before it's revealed" {
-  text = screen_after(whole_show)
+  text = screen_after(six_stays)
   expect text.contains("name my little habit") and text.contains("7 Angel")
-  expect screen_after("{whole_show} n8s") == text
+  expect screen_after("{six_stays} n8s") == text
 }
 
 test "the guess has a heading of its own, over six open doors" {
-  text = screen_after(whole_show, seed: 7)
+  text = screen_after(six_stays, seed: 7)
   rows = text.lines()
   expect rows[0].ends_with("Name the habit   Coins 0") and not text.contains("Round 6 of 6")
   expect doors_with(rows[4], "|100|") == [1] and doors_with(rows[4], "(o o)") == [2, 3, 4, 5, 6]
@@ -105,7 +102,7 @@ test "at the guess, the doors and the notebook are at once as the sixth round en
 }
 
 // The text on the screen after the six rounds of seed 7, whose host is Nervous, and these keys.
-fn guess_screen(keys: Str) -> Text { screen_after(whole_show + keys, seed: 7) }
+fn guess_screen(keys: Str) -> Text { screen_after(six_stays + keys, seed: 7) }
 
 // Expects the guess's screen, with just this habit picked in the list and in the key line.
 fn check_picked(text: Str, picked: Habit?) {
@@ -157,7 +154,7 @@ test "the pick survives a look at the rules, where y does nothing" {
 
 test "the pick survives a terminal that's too small, where y does nothing" {
   var game = Game(7)
-  _ = game.press(" {whole_show}3")
+  _ = game.press(" {six_stays}3")
   game.session.resize(each((79, 24), (80, 23)))
   expect game.press("y5y").lines()[0].contains("at least 80 by 24")
   game.session.resize((80, 24))
@@ -168,18 +165,18 @@ test "the pick survives a terminal that's too small, where y does nothing" {
 test "the pick isn't carried over to the next host" {
   text = guess_screen("3s t\r55yn")
   expect text.contains("Baron Sable") and text.contains("Round 1 of 6") and not text.contains("▶")
-  check_picked(guess_screen("3s t\r55yn{whole_show}"), none)
-  check_picked(guess_screen("3s t\r55yn{whole_show}y"), none)
+  check_picked(guess_screen("3s t\r55yn{six_stays}"), none)
+  check_picked(guess_screen("3s t\r55yn{six_stays}y"), none)
 }
 
 test "the same host stands by the doors all through a show" (seed: Int) {
   var game = Game(seed)
   hat_and_name = game.press(" ").lines()[10]
-  for key in whole_show.chars { expect game.press("{key}").lines()[10] == hat_and_name }
+  for key in six_stays.chars { expect game.press("{key}").lines()[10] == hat_and_name }
 }
 
 test "the next host starts afresh" {
-  text = screen_after("{whole_show}1yn")
+  text = screen_after("{six_stays}1yn")
   expect text.contains("Round 1 of 6   Coins 0") and not text.contains("yes")
 }
 
@@ -201,23 +198,8 @@ fn outcome_of(key: Char, start: App, size: (Int, Int)) -> (List<List<tui.Run>>, 
 }
 
 test "every capital does just what its small letter does, on every screen" {
-  (guessing, picked, reviewing) = (" {whole_show}", " {whole_show}3", " {whole_show}3y")
-  keys: Text = each(
-    "",
-    " ",
-    " 3",
-    " 3?",
-    " 3c",
-    " 3s",
-    guessing,
-    picked,
-    "{picked}?",
-    reviewing,
-    "{reviewing}2",
-    "{reviewing}c",
-  )
   var game = Game(7)
-  _ = game.press(keys)
+  _ = game.press(" {each(every_screen)}")
 
   size = each((80, 24), (60, 20))
   for letter in "abcdefghijklmnopqrstuvwxyz".chars {
@@ -244,15 +226,12 @@ test "the review grades decisions, luck and the guess separately" {
   expect screen_after("{sample_show}5y").contains("You named Nervous: right, and a sound guess.")
 }
 
-const left = "\x1b[D"
-const right = "\x1b[C"
-
 test "the review's pages turn, and stop at each end" {
   review = "{sample_show}4y"
   expect screen_after(review + left) == screen_after(review)
   expect screen_after("{review}{right} {right}{left}").contains("Review: round 2")
   expect screen_after("{review}6   ").contains("Review: the habit   Page 8 of 8")
-  expect screen_after("{review}6n{whole_show}1y").contains("Review: summary")
+  expect screen_after("{review}6n{six_stays}1y").contains("Review: summary")
 }
 
 test "a round's page has each choice's worth, and each habit's odds" {
@@ -613,10 +592,6 @@ test "asking at any moment changes only the price, in this show and the next" (s
   }
 }
 
-// Marks door 3 and takes the payment, six times.
-const plain_rounds = "3t 3t 3t 3t 3t 3t "
-const plain_show: Text = "{plain_rounds}1y"
-
 // The word in each round's offer column on the summary.
 fn offers(summary: Str) -> Text {
   words = summary.lines()[10..16].flat_map(row => row.words().map(word => "{word}"))
@@ -628,50 +603,50 @@ fn has_no_flag(text: Str) -> Bool {
 }
 
 test "the summary flags the rounds that were out of character, whatever the guess" {
-  text = screen_after("{plain_rounds}{each(1..=7)}y", seed: 1)
+  text = screen_after("{six_rounds}{each(1..=7)}y", seed: 1)
   expect text.contains("Habit      Nervous") and offers(text) == "yes yes yes! yes yes yes!"
   expect text.contains("! out of character")
   expect text.lines()[8].trim() == "The host was out of character in 2 rounds."
 }
 
 test "a round's page has the flag and its legend only if that round was out of character" {
-  text = screen_after("{plain_show}3", seed: 1)
+  text = screen_after("{to_review}3", seed: 1)
   expect text.lines()[3].contains(" yes! ") and text.contains("! out of character")
-  next = screen_after("{plain_show}34", seed: 1)
+  next = screen_after("{to_review}34", seed: 1)
   expect next.contains("Review: round 4") and has_no_flag(next)
 }
 
 test "either side of a tie is in character" {
-  text = screen_after(plain_show, seed: 7)
+  text = screen_after(to_review, seed: 7)
   expect text.contains("Habit      Nervous") and has_no_flag(text)
   expect text.lines()[12].contains("3  g  g [·] ·  $  g  yes ")
   expect text.contains("The host was never out of character.")
 }
 
 test "Tempter is flagged for an offer or the lack of one, and the next host by their own habit" {
-  text = screen_after(plain_show, seed: 8)
+  text = screen_after(to_review, seed: 8)
   expect text.contains("Habit      Tempter") and offers(text) == "no no! no yes no yes!"
 
-  next = screen_after("{plain_show}n{plain_show}", seed: 8)
+  next = screen_after("{to_review}n{to_review}", seed: 8)
   expect next.contains("Habit      Lazy") and offers(next) == "yes yes! yes! yes yes! yes"
   expect next.contains("The host was out of character in 3 rounds.")
 }
 
 test "Angel is flagged for withholding a switch only when the mark was wrong" {
-  text = screen_after(plain_show, seed: 10)
+  text = screen_after(to_review, seed: 10)
   expect text.contains("Habit      Angel") and offers(text) == "no yes yes no! yes yes"
   expect text.lines()[10].contains("[$]")
   expect text.contains("The host was out of character in 1 round.")
 }
 
 test "Fair is never flagged" {
-  text = screen_after(plain_show, seed: 2)
+  text = screen_after(to_review, seed: 2)
   expect text.contains("Habit      Fair") and has_no_flag(text)
   expect text.contains("The host was never out of character.")
 }
 
 test "a round can be both coached and flagged" {
-  text = screen_after("3cc{plain_show[1..]}", seed: 5)
+  text = screen_after("3cc{to_review[1..]}", seed: 5)
   expect text.contains("Habit      Righty") and starred(text) == [1]
   expect offers(text) == "yes! yes yes yes yes! yes"
   expect text.lines()[16].starts_with("* coached  ! out of character ")
@@ -692,7 +667,7 @@ test "nothing is flagged before the guess, or on any of the coach's pages" {
 
 test "the summary says when Tempter and Angel usually offer a switch" {
   (seed, case) = each((8, "right"), (10, "wrong"))
-  expect screen_after(plain_show, seed)
+  expect screen_after(to_review, seed)
     .contains("The host usually offers a switch if you're {case}.")
 }
 
