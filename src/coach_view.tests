@@ -1,15 +1,10 @@
 import ./habit { Habit }
 import ./model
 import ./samples
-import ./wall { Choice, Round, Scene }
+import ./screens { drawn, squeezed }
+import ./wall { Round, Scene }
 
-fn page_frame(lesson: Lesson) -> Frame {
-  var frame = Frame.new((paint.columns, paint.rows))
-  draw(edit frame, lesson)
-  frame
-}
-
-fn squeezed(line: Str) -> Text { line.words().list().join(" ") }
+fn page_text(lesson: Lesson) -> Text { drawn((edit frame) => draw(edit frame, lesson)).text() }
 
 // The rows to the left of the notebook that list choices, with one space between words.
 pub fn choice_rows(lines: [Str]) -> List<Text> {
@@ -42,39 +37,26 @@ fn model_table(past: [Round], current: Scene?) -> List<Text> {
   rows + ["Likeliest: {likeliest.join(", ")}"]
 }
 
-fn model_choice_row(choice: Choice, past: [Round], scene: Scene) -> Text {
-  name: Text = match choice {
-    :stay => "stay"
-    :switch(door) => "switch to {door}"
-    :take_payment => "payment"
-  }
-
-  worth = model.worth(choice, past, scene).rounded(100)
-  mark = if model.grade(choice, past, scene) == "sound" { " best" } else { "" }
-  "{name} {worth / 100}.{(worth % 100).zero_pad(2)}{mark}"
-}
-
 // Expects the notebook that the stage would have, with nothing drawn over it or under it.
 fn check_notebook(lines: [Str], past: [Round], current: Scene?) {
-  var frame = Frame.new((paint.columns, paint.rows))
-  notes_view.draw_notebook(edit frame, past, current)
-  for row, line in frame.text().lines()[13..22] { expect lines[13 + row][53..] == line[53..] }
+  notebook = drawn((edit frame) => notes_view.draw_notebook(edit frame, past, current))
+  for row, line in notebook.text().lines()[13..22] { expect lines[13 + row][53..] == line[53..] }
 }
 
 // Compares the coach's seven pages for this show with the model.
 fn check_pages(rounds: [Round]) {
   for at, round in rounds {
     (past, scene) = (rounds[..at], round.scene)
-    text = page_frame(coach.for_round(past, scene)).text()
+    text = page_text(coach.for_round(past, scene))
     lines = text.lines()
     expect lines[0].ends_with("Coach: round {at + 1}")
     expect table_rows(lines) == model_table(past, scene)
     expect choice_rows(lines)
-      == model.choices(scene).map(choice => model_choice_row(choice, past, scene))
+      == model.choices(scene).map(choice => model.choice_row(choice, past, scene))
     check_notebook(lines, past, scene)
   }
 
-  text = page_frame(coach.for_show(rounds)).text()
+  text = page_text(coach.for_show(rounds))
   lines = text.lines()
   expect lines[0].ends_with("Coach: the whole show")
   expect table_rows(lines) == model_table(rounds, none)
@@ -95,7 +77,7 @@ test "the coach's pages agree with the model when habits tie, or choices nearly 
 test "every cell is shown whole and apart from its neighbors, in the widest table" {
   for scene in samples.all_scenes() {
     past = List.filled_by(5, at => samples.round(scene, scene.shut_doors()[at % 3]))
-    text = page_frame(coach.for_round(past, scene)).text()
+    text = page_text(coach.for_round(past, scene))
     expect table_rows(text.lines()) == model_table(past, scene)
   }
 }
@@ -122,7 +104,7 @@ test "doing as the page says with its cells gives its chances and its worths" (s
       coach.for_show(rounds)
     }
 
-    text = page_frame(lesson).text()
+    text = page_text(lesson)
     rows = text.lines()[4..11].map(line => line.words().map(word => "{word}"))
     weights = rows.map(cells => {
       var product = 1.0

@@ -4,19 +4,14 @@ import ./habit { Dice }
 import ./notes_view
 import ./review { Review }
 import ./samples
+import ./screens { drawn, squeezed }
 import ./show { Record }
 import ./wall { Door, Opening, doors }
 
-fn drawn_text(paint_on: fn(edit Frame)) -> Text {
-  var frame = Frame.new((paint.columns, paint.rows))
-  paint_on(edit frame)
-  frame.text().words().list().join(" ")
-}
-
-fn help() -> Text { drawn_text((edit frame) => draw(edit frame)) }
+fn help() -> Text { squeezed(drawn((edit frame) => draw(edit frame)).text()) }
 
 fn legend() -> Text {
-  drawn_text((edit frame) => notes_view.draw_habits(edit frame, false))
+  squeezed(drawn((edit frame) => notes_view.draw_habits(edit frame, false)).text())
 }
 
 // The share of all rolls of the dice for which this happens.

@@ -1,5 +1,5 @@
-// A slow model of the odds, the grades and the flags, written from the words of the rules. It uses
-// big integers, and none of the code that it checks.
+// A slow model of the odds, the grades and the flags, and of the words that the screens have for
+// them. It's written from the rules, with big integers and none of the code that it checks.
 import big { Nat }
 import ./fraction { Fraction }
 import ./habit { Habit }
@@ -184,6 +184,24 @@ pub fn grade(choice: Choice, past: [Round], scene: Scene) -> Str {
   (best, chosen) = (best_worth(past, scene), worth(choice, past, scene))
   if best.is_over(chosen, margin: 5) { return "costly" }
   if best.is_over(chosen) { "close" } else { "sound" }
+}
+
+pub fn amount_words(hundredths: Int) -> Text {
+  "{hundredths / 100}.{(hundredths % 100).zero_pad(2)}"
+}
+
+pub fn choice_words(choice: Choice) -> Text {
+  match choice {
+    :stay => "stay"
+    :switch(door) => "switch to {door}"
+    :take_payment => "payment"
+  }
+}
+
+// A choice, its worth and whether it's best, as the review and the coach both list them.
+pub fn choice_row(choice: Choice, past: [Round], scene: Scene) -> Text {
+  mark = if grade(choice, past, scene) == "sound" { " best" } else { "" }
+  "{choice_words(choice)} {amount_words(worth(choice, past, scene).rounded(100))}{mark}"
 }
 
 pub fn is_out_of_character(host: Habit, round: Round) -> Bool {

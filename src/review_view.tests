@@ -1,8 +1,9 @@
 import big
 import ./habit { Habit }
-import ./model
+import ./model { amount_words }
 import ./review { Coached }
 import ./samples
+import ./screens { drawn, squeezed }
 import ./show { Record }
 import ./wall { Round, doors }
 
@@ -16,9 +17,7 @@ test "a shortfall that rounds to nothing isn't shown as nothing" {
 }
 
 fn page_frame(review: Review, page: Page) -> Frame {
-  var frame = Frame.new((paint.columns, paint.rows))
-  draw(edit frame, review, page)
-  frame
+  drawn((edit frame) => draw(edit frame, review, page))
 }
 
 fn page_text(review: Review, page: Page) -> Text { page_frame(review, page).text() }
@@ -42,37 +41,24 @@ test "every fraction is shown whole" (seed: Int) {
 
 // A page's rows, without their bars and with one space between words.
 fn page_rows(review: Review, page: Page) -> List<Text> {
-  page_text(review, page).lines().map(line => line.replace("━", "").words().list().join(" "))
+  page_text(review, page).lines().map(line => squeezed(line.replace("━", "")))
 }
 
-fn hundredths(amount: Int) -> Text { "{amount / 100}.{(amount % 100).zero_pad(2)}" }
-
 fn model_signed(amount: Int) -> Text {
-  (if amount > 0 { "+" } else if amount < 0 { "-" } else { "" }) + hundredths(amount.abs())
+  (if amount > 0 { "+" } else if amount < 0 { "-" } else { "" }) + amount_words(amount.abs())
 }
 
 fn model_shortfall(amount: Int, misses: [Str]) -> Text {
   match amount {
     0 => "under 0.0{misses.size}"
     5_00 if misses.has("costly") => "just over 5.00"
-    else => hundredths(amount)
-  }
-}
-
-fn model_name(choice: Choice) -> Text {
-  if choice is :switch(door) {
-    "switch to {door}"
-  } else if choice is :stay {
-    "stay"
-  } else {
-    "payment"
+    else => amount_words(amount)
   }
 }
 
 fn model_choice_row(choice: Choice, past: [Round], round: Round) -> Text {
   var row: Text = if choice == round.choice { "▶ " } else { "" }
-  row += "{model_name(choice)} {hundredths(model.worth(choice, past, round.scene).rounded(100))}"
-  if model.grade(choice, past, round.scene) == "sound" { row += " best" }
+  row += model.choice_row(choice, past, round.scene)
   if model.chance_of(choice, past, round.scene) is some(chance) {
     row += " {chance.percent()} {chance.in_lowest_terms()}"
   }
@@ -133,9 +119,9 @@ fn check_summary(review: Review, record: Record, coached: [Int] = []) {
     rating = model.grade(round.choice, past, scene)
     chosen = model.worth(round.choice, past, scene).rounded(100)
     best = model.best_worth(past, scene).rounded(100)
-    amounts = "{hundredths(chosen)} {hundredths(best)} {won} {model_signed(100 * won - chosen)}"
+    amounts = "{amount_words(chosen)} {amount_words(best)} {won} {model_signed(100 * won - chosen)}"
     offer = model_offer(record.habit, round)
-    expect rows[10 + at].ends_with(" {offer} {model_name(round.choice)} {rating} {amounts}")
+    expect rows[10 + at].ends_with(" {offer} {model.choice_words(round.choice)} {rating} {amounts}")
     expect rows[10 + at].starts_with(if coached.has(at) { "* {at + 1} " } else { "{at + 1} " })
 
     all_chosen += chosen
@@ -144,7 +130,7 @@ fn check_summary(review: Review, record: Record, coached: [Int] = []) {
     if rating != "sound" { misses.push(rating) }
   }
 
-  (worth, luck) = (hundredths(all_chosen), model_signed(100 * all_won - all_chosen))
+  (worth, luck) = (amount_words(all_chosen), model_signed(100 * all_won - all_chosen))
   flagged = rounds.count(round => model.is_out_of_character(record.habit, round))
   expect rows[8] == match flagged {
     0 => "The host was never out of character."
@@ -154,18 +140,18 @@ fn check_summary(review: Review, record: Record, coached: [Int] = []) {
 
   var legend: Text = if coached.is_empty() { "" } else { "* coached " }
   if flagged > 0 { legend += "! out of character " }
-  expect rows[16] == "{legend}total {worth} {hundredths(all_best)} {all_won} {luck}"
+  expect rows[16] == "{legend}total {worth} {amount_words(all_best)} {all_won} {luck}"
   expect rows[4] == "Luck {luck} Your choices were worth {worth} coins. You won {all_won}."
 
   expect rows[20].contains("Close: within 5 coins.")
 
   given_up = all_best - all_chosen
   in_all = given_up + 10_00 * coached.size
+  total = amount_words(in_all)
   expect rows[3] == match coached.size {
     0 => ""
-    1 => "Coaching in 1 round adds 10.00, for {hundredths(in_all)} in all."
-    else =>
-      "Coaching in {coached.size} rounds adds {coached.size}0.00, for {hundredths(in_all)} in all."
+    1 => "Coaching in 1 round adds 10.00, for {total} in all."
+    else => "Coaching in {coached.size} rounds adds {coached.size}0.00, for {total} in all."
   }
 
   letter = ["A", "B", "C", "D"][[10, 30, 60].count(limit => in_all > 100 * limit)]
@@ -363,7 +349,7 @@ test "the review's bars and colors agree with the model" (seed: Int) {
       worth = model.worth(choice, past, scene)
       share = model.Ratio { part: worth.part, whole: worth.whole.mul(big.Nat.from_u64(100)) }
       expect bar_sizes(rows[6 + place]).sum() == share.rounded(14)
-      expect styles_of(model_name(choice), rows[6 + place])
+      expect styles_of(model.choice_words(choice), rows[6 + place])
         == [if choice == round.choice { paint.yours } else { paint.plain }]
     }
 

@@ -2,6 +2,7 @@ import random
 import ./app { Stage }
 import ./driver { Game, every_screen, left, right, screen_after, six_rounds, six_stays, to_review }
 import ./review { Review }
+import ./screens { doors_with, key_line, starred }
 import ./show as shows { Record }
 import ./wall { Choice, Door, Round, Scene }
 
@@ -114,7 +115,7 @@ fn check_picked(text: Str, picked: Habit?) {
   }
 
   offer: Text = if picked is some(host) { "y  name {host.title}   " } else { "" }
-  expect rows[23].trim() == "1-7  pick a habit   {offer}?  rules   q  quit"
+  expect key_line(text) == "1-7  pick a habit   {offer}?  rules   q  quit"
 }
 
 test "no habit is picked at first, and then y does nothing" {
@@ -293,12 +294,6 @@ test "when no switch is offered, the screen says so, and one can't be made" {
   )
 }
 
-// The doors on which this row of the screen has this mark.
-fn doors_with(row: Str, mark: Str) -> List<Door> {
-  cells = row.pad_end(240).char_list()
-  doors.filter(door => cells[13 * door - 11..][..11].map(cell => "{cell}").join("").contains(mark))
-}
-
 fn notebook_line(scene: Scene, prize: Door?) -> Text {
   cells = doors.map(door => {
     shut = if prize is none { "?" } else if door == prize { "$" } else { "·" }
@@ -381,7 +376,7 @@ fn best_review(keys: Str) -> Text { screen_after("{best_rounds(6)}5y{keys}", see
 
 test "every page of the review offers the coach, for nothing" {
   page = each(0..=last_page)
-  expect best_review(" ".repeat(page)).lines()[23].trim()
+  expect key_line(best_review(" ".repeat(page)))
     == "← →  turn the page   1-6  round   n  next host   c  coach   ?  rules   q  quit"
 }
 
@@ -447,8 +442,6 @@ test "the coach's page takes only its own keys, and goes back to just where it w
   expect game.session.has_quit()
 }
 
-fn key_line(text: Str) -> Text { text.lines()[23].trim() }
-
 test "while the host waits, c opens the coach's page for that round" {
   expect key_line(screen_after("3", seed: 7))
     == "s  stay  1 or 2  switch  t  take 40  c  coach (costs 10)  ?  rules  q  quit"
@@ -487,11 +480,6 @@ test "the round waits behind the coach's page, and then asking again is free" {
 
 test "the fourth round's page is the same when it's played as in the review" {
   expect screen_after("{best_rounds(3)}3C", seed: 7) == best_review("4c")
-}
-
-// The rounds that the summary marks as coached.
-fn starred(summary: Str) -> List<Int> {
-  [1, 2, 3, 4, 5, 6].filter(round => summary.lines()[9 + round].starts_with("*"))
 }
 
 test "asking costs the letter 10 a round, however often, and costs nothing else" {
