@@ -1,4 +1,4 @@
-// Rounds for the tests of several modules.
+// Shows and rounds for the tests of several modules.
 import random
 import ./habit { Habit }
 import ./show { Show }
@@ -44,10 +44,18 @@ pub fn all_scenes() -> List<Scene> {
 
 expect Set.of(all_scenes()).size == 6 * 10 * 2
 
-// A whole show's rounds, played at random.
-pub fn random_rounds(seed: Int) -> List<Round> {
+// The show that this seed deals, and the draws that come after it.
+fn deal(seed: Int) -> (Show, random.Rng) {
   var rng = random.new(seed)
-  var game = Show.new(edit rng)
+  dealt = Show.new(edit rng)
+  (dealt, rng)
+}
+
+pub fn show_of(seed: Int) -> Show { deal(seed).0 }
+
+// The rounds of that same show, played at random.
+pub fn random_rounds(seed: Int) -> List<Round> {
+  var (game, rng) = deal(seed)
   while game.has_rounds_left() {
     game.mark(1 + rng.below(6))
     seen = game.scene else panic("a door was marked")

@@ -6,7 +6,7 @@ import extra/tui { Run }
 import ./app { Action, App }
 import ./driver { Game }
 import ./habit { Habit }
-import ./samples
+import ./samples { show_of }
 import ./show { Show }
 import ./wall { Choice, Door, Round, Scene, doors }
 
@@ -51,12 +51,6 @@ fn check_alike(seed: Int, take first: Show, take second: Show, keys: Str) {
   }
 }
 
-// The show that `samples.random_rounds` plays.
-fn real_show(seed: Int) -> Show {
-  var rng = random.new(seed)
-  Show.new(edit rng)
-}
-
 test "every habit that fits a show looks the same, up to the guess" (seed: Int) {
   set_time_limit(120s)
 
@@ -67,7 +61,7 @@ test "every habit that fits a show looks the same, up to the guess" (seed: Int) 
   expect twins.size >= 2
   for twin in twins {
     keys = rounds.map(round => keys_for(round)).join("") + "??y1234567??"
-    check_alike(seed, real_show(seed), twin, keys)
+    check_alike(seed, show_of(seed), twin, keys)
   }
 }
 
@@ -83,7 +77,7 @@ test "a round looks the same until the choice, wherever the prize is" (seed: Int
   for prize in doors.filter(door => not round.scene.opened.has(door)) {
     twins = Habit.all.filter_map(host => show.lookalike(host, past, (round.scene, prize), seed))
     twin = rng.choice(twins) else panic("Tempter can do anything")
-    check_alike(seed, real_show(seed), twin, keys)
+    check_alike(seed, show_of(seed), twin, keys)
   }
 }
 
@@ -143,7 +137,7 @@ test "no key gives a secret away, at any step of a show" (seed: Int, step: Step)
   twins = Habit.all.filter_map(host => show.lookalike(host, past, pending, seed))
   twin = rng.choice(twins) else panic("Tempter can do anything")
   check_every_key(
-    game_after(seed, real_show(seed), actions[..step]),
+    game_after(seed, show_of(seed), actions[..step]),
     game_after(seed, twin, actions[..step]),
   )
 }
@@ -154,10 +148,10 @@ test "no key gives the habit away while one is picked" (seed: Int, picked: Habit
   var rng = random.new(seed)
   rounds = samples.random_rounds(seed)
   actions = actions_for(rounds) + [:pick_habit(picked)]
-  others = Habit.all.filter(host => host != show.true_habit(real_show(seed)))
+  others = Habit.all.filter(host => host != show.true_habit(show_of(seed)))
   twins = others.filter_map(host => show.lookalike(host, rounds, none, seed))
   twin = rng.choice(twins) else panic("Tempter and Angel can do anything")
-  check_every_key(game_after(seed, real_show(seed), actions), game_after(seed, twin, actions))
+  check_every_key(game_after(seed, show_of(seed), actions), game_after(seed, twin, actions))
 }
 
 test "a round's coach's page is the same in the review, whatever the secrets and the choice" (
@@ -170,7 +164,7 @@ test "a round's coach's page is the same in the review, whatever the secrets and
   rounds = samples.random_rounds(seed)
   (past, scene) = (rounds[..at], rounds[at].scene)
   reviewed = actions_for(rounds) + [:pick_habit(:fair), :confirm_guess, :turn_to(at + 1)]
-  var later = Game { app: game_after(seed, real_show(seed), reviewed) }
+  var later = Game { app: game_after(seed, show_of(seed), reviewed) }
   page = sights(edit later, "c")
 
   for prize in scene.shut_doors() {

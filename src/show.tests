@@ -1,12 +1,8 @@
 import ./evenness { Draw }
-
-fn seeded(seed: Int) -> Show {
-  var rng = random.new(seed)
-  Show.new(edit rng)
-}
+import ./samples
 
 test "a show has six rounds, and pays for what was dealt" (seed: Int, marked: Door) {
-  var show = seeded(seed)
+  var show = samples.show_of(seed)
   dealt = copy show.deals
   for _ in 0..6 {
     expect show.has_rounds_left()
@@ -16,11 +12,11 @@ test "a show has six rounds, and pays for what was dealt" (seed: Int, marked: Do
 
   expect not show.has_rounds_left()
   expect show.winnings() == 100 * dealt.count(deal => deal.prize == marked)
-  expect show.finish(:fair).habit == seeded(seed).habit
+  expect show.finish(:fair).habit == samples.show_of(seed).habit
 }
 
 test "a choice that isn't on offer is refused" (seed: Int) {
-  var show = seeded(seed)
+  var show = samples.show_of(seed)
   expect not show.choose(:stay)
 
   show.mark(3)
