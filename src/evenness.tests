@@ -1,4 +1,4 @@
-// Checks that draws are even and independent, by Pearson's chi-squared test.
+// Checks that draws are even and independent.
 
 // One roll of a die, from 0 to `sides - 1`.
 pub data Draw { value: Int, sides: Int } where 0 <= value < sides
@@ -8,15 +8,34 @@ pub fn Draw.joined(self, other: Draw) -> Draw {
   Draw { value: @value * other.sides + other.value, sides: @sides * other.sides }
 }
 
-pub fn is_even(draws: [Draw]) -> Bool {
-  sides = draws[0].sides
-  var counts = List.filled(sides, 0)
+// How often each side came up.
+fn count_sides(draws: [Draw]) -> List<Int> {
+  var counts = List.filled(draws[0].sides, 0)
   for draw in draws { counts[draw.value] += 1 }
+  counts
+}
+
+// This is Pearson's chi-squared test, which looks at all the sides together.
+pub fn is_even(draws: [Draw]) -> Bool {
+  (sides, counts) = (draws[0].sides, count_sides(draws))
 
   // For a fair die, this averages `sides - 1`, and its variance is twice that. Six standard
   // deviations are allowed, since the tests make hundreds of comparisons.
   chi_squared = counts.sum(count => count * count) * sides / draws.size - draws.size
   chi_squared <= sides - 1 + 6 * (2 * (sides - 1)).isqrt()
+}
+
+// Whether every side came up within a tenth of its share. With many sides, `is_even` can pass when
+// just one of them is further off than that.
+pub fn is_each_side_within_a_tenth(draws: [Draw]) -> Bool {
+  counts = count_sides(draws)
+  counts.all(count => (count * counts.size - draws.size).abs() * 10 < draws.size)
+}
+
+test "one side in sixty that comes up too often is noticed" {
+  fair = List.filled_by(60_000, at => Draw { value: at % 60, sides: 60 })
+  expect is_each_side_within_a_tenth(fair)
+  expect not is_each_side_within_a_tenth(fair + List.filled(110, fair[0]))
 }
 
 test "a die that's loaded, or that follows another, is noticed" {

@@ -25,26 +25,6 @@ test "a choice that isn't on offer is refused" (seed: Int) {
   expect show.rounds.is_empty() and show.scene == scene
 }
 
-// Whether there are this many different values, each within a tenth of an even share.
-fn is_even(values: [Int], kinds: Int) -> Bool {
-  var counts = Map<Int, Int>()
-  for value in values { counts.increment(value) }
-  counts.size == kinds
-    and counts.all((_, count) => (count * kinds - values.size).abs() * 10 < values.size)
-}
-
-test "habits, prizes and dice are drawn evenly, and the payment is no clue" {
-  var rng = random.new(1)
-  shows = List.filled_by(20_000, _ => Show.new(edit rng))
-  deals = shows.flat_map(show => copy show.deals)
-
-  expect is_even(shows.map(show => Int(show.habit)), 7)
-  expect is_even(deals.map(deal => deal.prize * 100 + deal.payment), 6 * 6)
-  expect is_even(deals.map(deal => deal.dice.pick * 10 + deal.dice.taste), 20 * 3)
-  expect is_even(deals.map(deal => deal.dice.offer * 10 + deal.prize), 5 * 6)
-  expect is_even(shows.map(show => show.deals[0].prize * 10 + show.deals[1].prize), 6 * 6)
-}
-
 fn deal_draws(deal: Deal) -> List<Draw> {
   payment = [15, 20, 25, 30, 35, 40].find(deal.payment) else panic("payments go in steps of 5")
   [
@@ -61,13 +41,35 @@ pub fn draws(show: Show) -> List<Draw> {
   [Draw { value: Int(show.habit), sides: 7 }] + show.deals.flat_map(deal => deal_draws(deal))
 }
 
-fn many_draws(count: Size) -> List<List<Draw>> {
-  var rng = random.new(2)
+fn many_draws(count: Size, seed: Int) -> List<List<Draw>> {
+  var rng = random.new(seed)
   List.filled_by(count, _ => draws(Show.new(edit rng)))
 }
 
+test "habits, prizes and dice are drawn evenly, and the payment is no clue" {
+  shows = many_draws(20_000, seed: 1)
+  expect evenness.is_each_side_within_a_tenth(shows.map(drawn => drawn[0]))
+
+  // These are the prizes of the first two rounds.
+  expect evenness.is_each_side_within_a_tenth(shows.map(drawn => drawn[1].joined(drawn[6])))
+
+  var with_payment = List<Draw>(), with_offer = List<Draw>(), openings = List<Draw>()
+  for drawn in shows {
+    for deal in drawn[1..].chunks(5) {
+      [prize, payment, taste, pick, offer] = deal else panic("a deal has five draws")
+      with_payment.push(prize.joined(payment))
+      with_offer.push(prize.joined(offer))
+      openings.push(taste.joined(pick))
+    }
+  }
+
+  for pairs in [with_payment, with_offer, openings] {
+    expect evenness.is_each_side_within_a_tenth(pairs)
+  }
+}
+
 test "no draw of a show says anything about another, in the same round or a different one" {
-  shows = many_draws(10_000)
+  shows = many_draws(10_000, seed: 2)
   expect shows[0].size == 1 + 6 * 5
   for first in 0..shows[0].size {
     for second in 0..first {
@@ -77,7 +79,7 @@ test "no draw of a show says anything about another, in the same round or a diff
 }
 
 test "the habit and a round's five draws are independent when they're all taken together" {
-  shows = many_draws(30_000)
+  shows = many_draws(30_000, seed: 2)
   for round in 0..round_count {
     expect evenness.is_even(shows.map(drawn => {
       var together = drawn[0]
