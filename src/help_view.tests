@@ -66,26 +66,24 @@ test "a host offers a switch as often as the help and the legend say" {
   expect legend().contains("Usually: {times(often)}.")
 }
 
-// How often a summary's words about offers come true, as a player would read them. "Mostly when"
-// speaks of the offers that are made, and "usually if" of the rounds with such a mark.
+// How often a summary's words about offers come true, as a player would read them: "usually if"
+// speaks of the rounds with such a mark.
 fn share_described(host: Habit) -> Fraction {
-  is_right = host.summary.ends_with("you're right")
-  var offers = 0, rounds = 0, all_offers = 0
-  for prize in doors {
+  is_right = match host.summary {
+    "usually offers a switch if you're right" => true
+    "usually offers a switch if you're wrong" => false
+    else => panic("say here what {host.summary} means")
+  }
+
+  var offers = 0, rounds = 0
+  for prize in doors.filter(prize => (prize == 1) == is_right) {
     for offer in 0..habit.offer_sides {
-      has_offer = host.offers_switch(prize, 1, Dice { taste: 0, pick: 0, offer })
-      if has_offer { all_offers += 1 }
-      if (prize == 1) != is_right { continue }
       rounds += 1
-      if has_offer { offers += 1 }
+      if host.offers_switch(prize, 1, Dice { taste: 0, pick: 0, offer }) { offers += 1 }
     }
   }
 
-  match host.summary.trim_suffix(" you're right").trim_suffix(" you're wrong") {
-    "offers a switch mostly when" => Fraction(offers, all_offers)
-    "usually offers a switch if" => Fraction(offers, rounds)
-    else => panic("say here what {host.summary} means")
-  }
+  Fraction(offers, rounds)
 }
 
 test "whatever the list says of a host's offers is true, as often as the legend says" {
