@@ -4,7 +4,7 @@
 import random
 import extra/tui { Run }
 import ./app { Action, App }
-import ./driver { Game }
+import ./driver { Game, screen_after }
 import ./habit { Habit }
 import ./samples { show_of }
 import ./show { Show }
@@ -49,6 +49,11 @@ fn check_alike(seed: Int, take first: Show, take second: Show, keys: Str) {
   for key in " {keys}".chars {
     expect sights(edit one, "{key}") == sights(edit other, "{key}")
   }
+}
+
+test "a show opens on the same screen wherever the prize is, apart from who's hosting" (seed: Int) {
+  (text, usual) = (screen_after("", seed), screen_after(""))
+  expect text.lines()[..10] == usual.lines()[..10] and text.lines()[12..] == usual.lines()[12..]
 }
 
 test "every habit that fits a show looks the same, up to the guess" (seed: Int) {
