@@ -1,4 +1,5 @@
 // These tests watch what the hosts really do, and expect the screens to say so.
+import ./driver { screen_after, to_review }
 import ./fraction { Fraction }
 import ./habit { Dice }
 import ./notes_view
@@ -165,4 +166,22 @@ test "a host most often opens the goats that the list's words describe" {
 
     expect shares.all(other => shares[at].is_at_least(other)) == fits_words
   }
+}
+
+test "the summary says when Tempter and Angel usually offer a switch" {
+  (seed, case) = each((8, "right"), (10, "wrong"))
+  expect screen_after(to_review, seed)
+    .contains("The host usually offers a switch if you're {case}.")
+}
+
+test "the list and the rules say so too, and explain usually" {
+  (list, rules) = (screen_after("3"), screen_after("3?"))
+  for text in [list, rules] {
+    expect text.contains("usually offers a switch if you're right")
+    expect text.contains("usually offers a switch if you're wrong")
+    expect not text.lower_ascii().contains("mostly")
+  }
+
+  expect list.contains("Favors: 2 times in 3. Usually: 4 times in 5.")
+  expect rules.contains("Usually: offers 4 times in 5 then, and 1 in 5 otherwise.")
 }

@@ -1,4 +1,6 @@
+// The review's pages: first as a player reaches them, and then against the model.
 import big
+import ./driver { left, right, screen_after, six_stays }
 import ./habit { Habit }
 import ./model { amount_words }
 import ./review { Coached }
@@ -6,6 +8,58 @@ import ./samples
 import ./screens { drawn, squeezed }
 import ./show { Record }
 import ./wall { Round, doors }
+
+const sample_show = "3s 3s 3t 3s 3s 3s "
+
+test "the review grades decisions, luck and the guess separately" {
+  text = screen_after("{sample_show}4y")
+  expect text.contains("Decisions  D        1 of 6 sound. You gave up 153.30 coins of worth.")
+  expect text.contains("Luck       +93.35   Your choices were worth 146.65 coins. You won 240.")
+  expect text.contains("Habit      Nervous")
+  expect text.contains("You named Lazy: wrong, and Righty was likelier.")
+  expect text.contains(
+    "6  ·  · [$] g  g  g  yes!  stay         costly    4.14   47.93  100   +95.86"
+  )
+
+  // Righty and Nervous explain this show equally well.
+  expect screen_after("{sample_show}3y").contains("You named Righty: wrong, but a sound guess.")
+  expect screen_after("{sample_show}5y").contains("You named Nervous: right, and a sound guess.")
+}
+
+test "the review's pages turn, and stop at each end" {
+  review = "{sample_show}4y"
+  expect screen_after(review + left) == screen_after(review)
+  expect screen_after("{review}{right} {right}{left}").contains("Review: round 2")
+  expect screen_after("{review}6   ").contains("Review: the habit   Page 8 of 8")
+  expect screen_after("{review}6n{six_stays}1y").contains("Review: summary")
+}
+
+test "a round's page has each choice's worth, and each habit's odds" {
+  text = screen_after("{sample_show}4y1")
+  expect text.contains("▶ stay        ━━             11.11        11%  1/9")
+  expect text.contains("  switch to 4 ━━━━━━━        50.00 best   50%  1/2")
+  expect text.contains("Nervous   40%  2/5" + " ".repeat(32) + "3%    63%    35%     50%")
+}
+
+test "a sound choice that lost is called sound" {
+  // The first round's prize is behind 4, and the second's behind 1, where 1 and 2 are worth the
+  // same.
+  text = screen_after("3s 32 3s 3s 3s 3s 1y2")
+  expect text.contains("Your choice was sound, and won 0 coins.") and text.contains("just bad luck")
+}
+
+test "a costly choice isn't said to be just the 5 coins short that count as close" {
+  // The second round's payment is 35, and door 2 is worth 40.0012.
+  text = screen_after("34 1t 1s 1s 1s 1s 1y2", seed: 3)
+  expect text.contains("Your choice was costly")
+  expect text.contains("The best was worth just over 5.00 more.")
+}
+
+test "two misses that each round to nothing aren't said to come to under 0.01" {
+  // The last two choices give up 0.0138 coins between them.
+  expect screen_after("12 14 61 2t 52 13 1y", seed: 70)
+    .contains("4 of 6 sound. You gave up under 0.02 coins of worth.")
+}
 
 test "a lucky guess isn't called sound" {
   lucky = Review { rounds: [], habit: :fair, guess: :fair, likeliest: [:lefty] }

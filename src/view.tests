@@ -63,58 +63,6 @@ test "every capital does just what its small letter does, on every screen" {
   }
 }
 
-const sample_show = "3s 3s 3t 3s 3s 3s "
-
-test "the review grades decisions, luck and the guess separately" {
-  text = screen_after("{sample_show}4y")
-  expect text.contains("Decisions  D        1 of 6 sound. You gave up 153.30 coins of worth.")
-  expect text.contains("Luck       +93.35   Your choices were worth 146.65 coins. You won 240.")
-  expect text.contains("Habit      Nervous")
-  expect text.contains("You named Lazy: wrong, and Righty was likelier.")
-  expect text.contains(
-    "6  ·  · [$] g  g  g  yes!  stay         costly    4.14   47.93  100   +95.86"
-  )
-
-  // Righty and Nervous explain this show equally well.
-  expect screen_after("{sample_show}3y").contains("You named Righty: wrong, but a sound guess.")
-  expect screen_after("{sample_show}5y").contains("You named Nervous: right, and a sound guess.")
-}
-
-test "the review's pages turn, and stop at each end" {
-  review = "{sample_show}4y"
-  expect screen_after(review + left) == screen_after(review)
-  expect screen_after("{review}{right} {right}{left}").contains("Review: round 2")
-  expect screen_after("{review}6   ").contains("Review: the habit   Page 8 of 8")
-  expect screen_after("{review}6n{six_stays}1y").contains("Review: summary")
-}
-
-test "a round's page has each choice's worth, and each habit's odds" {
-  text = screen_after("{sample_show}4y1")
-  expect text.contains("▶ stay        ━━             11.11        11%  1/9")
-  expect text.contains("  switch to 4 ━━━━━━━        50.00 best   50%  1/2")
-  expect text.contains("Nervous   40%  2/5" + " ".repeat(32) + "3%    63%    35%     50%")
-}
-
-test "a sound choice that lost is called sound" {
-  // The first round's prize is behind 4, and the second's behind 1, where 1 and 2 are worth the
-  // same.
-  text = screen_after("3s 32 3s 3s 3s 3s 1y2")
-  expect text.contains("Your choice was sound, and won 0 coins.") and text.contains("just bad luck")
-}
-
-test "a costly choice isn't said to be just the 5 coins short that count as close" {
-  // The second round's payment is 35, and door 2 is worth 40.0012.
-  text = screen_after("34 1t 1s 1s 1s 1s 1y2", seed: 3)
-  expect text.contains("Your choice was costly")
-  expect text.contains("The best was worth just over 5.00 more.")
-}
-
-test "two misses that each round to nothing aren't said to come to under 0.01" {
-  // The last two choices give up 0.0138 coins between them.
-  expect screen_after("12 14 61 2t 52 13 1y", seed: 70)
-    .contains("4 of 6 sound. You gave up under 0.02 coins of worth.")
-}
-
 // With seed 7, these choices are all sound.
 const best_choices = ["1", "1", "4", "1", "4", "1"]
 
@@ -405,22 +353,4 @@ test "nothing is flagged before the guess, or on any of the coach's pages" {
     expect page.lines()[0].contains("Coach: ") and has_no_flag(page)
     _ = game.press("c{right}")
   }
-}
-
-test "the summary says when Tempter and Angel usually offer a switch" {
-  (seed, case) = each((8, "right"), (10, "wrong"))
-  expect screen_after(to_review, seed)
-    .contains("The host usually offers a switch if you're {case}.")
-}
-
-test "the list and the rules say so too, and explain usually" {
-  (list, rules) = (screen_after("3"), screen_after("3?"))
-  for text in [list, rules] {
-    expect text.contains("usually offers a switch if you're right")
-    expect text.contains("usually offers a switch if you're wrong")
-    expect not text.lower_ascii().contains("mostly")
-  }
-
-  expect list.contains("Favors: 2 times in 3. Usually: 4 times in 5.")
-  expect rules.contains("Usually: offers 4 times in 5 then, and 1 in 5 otherwise.")
 }
