@@ -1,6 +1,3 @@
-import ./model
-import ./samples
-
 // What a host opens when they follow their taste, as in "124", for each way that a tie can fall.
 fn favored(habit: Habit, prize: Door, marked: Door) -> Text {
   var seen = List<Text>()
@@ -69,37 +66,6 @@ test "the ways that the odds count are the rolls that the host really acts on" {
           scene = Scene { marked, opened, offers_switch, payment: 20 }
           expect habit.ways(scene, prize) == (counts.get((opened, offers_switch)) else 0)
         }
-      }
-    }
-  }
-}
-
-// The habits that a host would have broken by doing this.
-fn broken(prize: Door, marked: Door, opened: [Door; 3], offers_switch: Bool) -> Text {
-  round = samples.round(samples.scene(marked, opened, offers_switch), prize)
-  Habit.all.filter(habit => habit.is_broken_in(round)).map(habit => habit.name).join(" ")
-}
-
-test broken {
-  // Lefty can't open door 1 when it's marked or hides the prize.
-  6, 1, [2, 3, 4], true  => "righty tempter"
-  1, 6, [2, 3, 4], true  => "righty lazy nervous tempter"
-  // Doors 4 and 6 tie for Nervous, and 1 and 5 for Lazy.
-  5, 3, [1, 2, 4], true  => "righty tempter"
-  5, 3, [1, 2, 6], true  => "lefty righty lazy tempter"
-  3, 3, [1, 2, 4], true  => "righty nervous angel"
-  3, 3, [2, 4, 5], true  => "lefty righty nervous angel"
-  3, 3, [4, 5, 6], false => "lefty lazy nervous tempter"
-  6, 1, [2, 3, 4], false => "righty angel"
-}
-
-test "a habit is broken just when the model says, in every round that there can be" {
-  habit = each(Habit.all)
-  for scene in samples.all_scenes() {
-    for prize in scene.shut_doors() {
-      for choice in scene.choices() {
-        round = samples.round(scene, prize, choice)
-        expect habit.is_broken_in(round) == model.is_out_of_character(habit, round)
       }
     }
   }

@@ -94,7 +94,7 @@ test "every fraction is shown whole" (seed: Int) {
 }
 
 // A page's rows, without their bars and with one space between words.
-fn page_rows(review: Review, page: Page) -> List<Text> {
+pub fn page_rows(review: Review, page: Page) -> List<Text> {
   page_text(review, page).lines().map(line => squeezed(line.replace("━", "")))
 }
 
@@ -243,7 +243,7 @@ fn check_habit_page(review: Review, record: Record) {
 }
 
 // Compares every number, grade and flag on a review's eight pages with the model.
-fn check_pages(record: Record) {
+pub fn check_pages(record: Record) {
   review = Review(record)
   check_summary(review, record)
   check_round_pages(review, record)
@@ -285,13 +285,6 @@ test "the pages agree with the model when one round comes up six times" {
     rounds = List.filled(6, samples.round(scene, prize))
     check_pages(Record { rounds, guess: :lefty, habit: :tempter })
   }
-}
-
-test "a show can be out of character in every round" {
-  rounds = List.filled(6, samples.round(samples.scene(4, [1, 2, 3]), 5))
-  record = Record { rounds, guess: :lefty, habit: :righty }
-  expect page_rows(Review(record), 0)[8] == "The host was out of character in 6 rounds."
-  check_pages(record)
 }
 
 test "a show of sound choices is praised, even if it won nothing" {

@@ -1,6 +1,6 @@
 import random
 import ./app { Stage }
-import ./driver { Game, every_screen, left, right, screen_after, six_rounds, six_stays, to_review }
+import ./driver { Game, every_screen, left, right, screen_after, six_stays }
 import ./review { Review }
 import ./screens { doors_with, key_line, starred }
 import ./wall { Door }
@@ -279,78 +279,5 @@ test "asking at any moment changes only the price, in this show and the next" (s
     expect loner.app.stage == :reviewing(Review { ..review, coached: [false; 6] })
     expect starred(asker.press("")) == coached
     expect asker.press("cc3ccn") == loner.press("n")
-  }
-}
-
-// The word in each round's offer column on the summary.
-fn offers(summary: Str) -> Text {
-  words = summary.lines()[10..16].flat_map(row => row.words().map(word => "{word}"))
-  words.filter(word => word.starts_with("yes") or word.starts_with("no")).join(" ")
-}
-
-fn has_no_flag(text: Str) -> Bool {
-  not ["yes!", "no!", "! out of character"].any(words => text.contains(words))
-}
-
-test "the summary flags the rounds that were out of character, whatever the guess" {
-  text = screen_after("{six_rounds}{each(1..=7)}y", seed: 1)
-  expect text.contains("Habit      Nervous") and offers(text) == "yes yes yes! yes yes yes!"
-  expect text.contains("! out of character")
-  expect text.lines()[8].trim() == "The host was out of character in 2 rounds."
-}
-
-test "a round's page has the flag and its legend only if that round was out of character" {
-  text = screen_after("{to_review}3", seed: 1)
-  expect text.lines()[3].contains(" yes! ") and text.contains("! out of character")
-  next = screen_after("{to_review}34", seed: 1)
-  expect next.contains("Review: round 4") and has_no_flag(next)
-}
-
-test "either side of a tie is in character" {
-  text = screen_after(to_review, seed: 7)
-  expect text.contains("Habit      Nervous") and has_no_flag(text)
-  expect text.lines()[12].contains("3  g  g [·] ·  $  g  yes ")
-  expect text.contains("The host was never out of character.")
-}
-
-test "Tempter is flagged for an offer or the lack of one, and the next host by their own habit" {
-  text = screen_after(to_review, seed: 8)
-  expect text.contains("Habit      Tempter") and offers(text) == "no no! no yes no yes!"
-
-  next = screen_after("{to_review}n{to_review}", seed: 8)
-  expect next.contains("Habit      Lazy") and offers(next) == "yes yes! yes! yes yes! yes"
-  expect next.contains("The host was out of character in 3 rounds.")
-}
-
-test "Angel is flagged for withholding a switch only when the mark was wrong" {
-  text = screen_after(to_review, seed: 10)
-  expect text.contains("Habit      Angel") and offers(text) == "no yes yes no! yes yes"
-  expect text.lines()[10].contains("[$]")
-  expect text.contains("The host was out of character in 1 round.")
-}
-
-test "Fair is never flagged" {
-  text = screen_after(to_review, seed: 2)
-  expect text.contains("Habit      Fair") and has_no_flag(text)
-  expect text.contains("The host was never out of character.")
-}
-
-test "a round can be both coached and flagged" {
-  text = screen_after("3cc{to_review[1..]}", seed: 5)
-  expect text.contains("Habit      Righty") and starred(text) == [1]
-  expect offers(text) == "yes! yes yes yes yes! yes"
-  expect text.lines()[16].starts_with("* coached  ! out of character ")
-  expect text.lines()[16].contains("total") and text.contains("Coaching in 1 round adds 10.00")
-}
-
-test "nothing is flagged before the guess, or on any of the coach's pages" {
-  var game = Game(each(1, 5, 8, 10))
-  for key in " {"3cct ".repeat(6)}1".chars { expect has_no_flag(game.press("{key}")) }
-
-  expect not has_no_flag(game.press("y"))
-  for _ in 0..=last_page {
-    page = game.press("c")
-    expect page.lines()[0].contains("Coach: ") and has_no_flag(page)
-    _ = game.press("c{right}")
   }
 }
