@@ -99,6 +99,15 @@ fn drawn_after(start: Str, arrivals: [Arrival]) -> Text {
   Stdout.out.utf8_lossy()
 }
 
+test "Escape by itself changes nothing in a round or at the guess" {
+  start: Text = each("", "3", "3t", "{six_rounds}1")
+  expect drawn_after(start, arrivals_of("⎋")) == drawn_after(start, [])
+}
+
+test "Escape by itself leaves a habit picked" {
+  expect play("{six_rounds}1/⎋").screen.contains("▶ 1 Fair")
+}
+
 test "no key that's held with Alt does anything, on any screen" {
   (Terminal.columns, Terminal.rows) = each((80, 24), (60, 20))
   start = each(every_screen)

@@ -1,9 +1,11 @@
 // These tests run the real main on a fake terminal. Time is simulated, so waiting takes no time.
+import sim
 import sockets { FakeSignals }
 import system { FakeEnv, FakeLog, FakeStdin, FakeStdout }
 import unix { FakeTerminal }
 import extra/tui
 import ./driver { six_stays }
+import ./screens { doors_with }
 
 with Env = FakeEnv.new(),
   Log = FakeLog.new(),
@@ -69,6 +71,34 @@ test "the terminal is put back after SIGTERM" {
 test "it says so if there's no terminal" {
   Terminal.attached = false
   expect main() == 1 and Log.lines.any(line => line.contains("can't use the terminal"))
+}
+
+test "--help gives the usage, with no terminal" with Env = FakeEnv { arguments: ["--help"] } {
+  Terminal.attached = false
+
+  // The program exits as soon as it has printed this, so it needs a process of its own.
+  expect sim.process(() => main()) == 0
+  usage = Stdout.out.utf8_lossy()
+  expect usage.lines()[0] == "usage: habits [options]"
+  expect usage.lines().any(line => line.trim().starts_with("--seed N "))
+}
+
+test "a wrong option is refused on standard error, with no terminal" {
+  (arguments, words): (List<Text>, Str) =
+    each((["--seed", "abc"], "--seed has to be an integer"), (["--fast"], "unknown option --fast"))
+  Env.arguments = arguments
+  Terminal.attached = false
+  expect main() == 2 and Log.lines.any(line => line.contains(words)) and Stdout.out.is_empty()
+}
+
+test "a seed can be negative" with Env = FakeEnv { arguments: ["--seed", "-1"] } {
+  run_as_written()
+  Stdin.after(1s, " 3")
+  Stdin.after(2s, "q")
+  expect main() == 0
+  text = last_screen()
+  expect text.contains("Professor Tuppence") and text.contains("take 30 coins?")
+  expect doors_with(text.lines()[4], "(o o)") == [2, 4, 6]
 }
 
 test "--seed chooses the game" with Env = FakeEnv { arguments: ["--seed", "1"] } {

@@ -1,6 +1,6 @@
 // The review's pages: first as a player reaches them, and then against the model.
 import big
-import ./driver { left, right, screen_after, six_stays }
+import ./driver { Game, left, right, screen_after, six_stays, to_review }
 import ./habit { Habit }
 import ./model { amount_words }
 import ./review { Coached }
@@ -32,6 +32,36 @@ test "the review's pages turn, and stop at each end" {
   expect screen_after("{review}{right} {right}{left}").contains("Review: round 2")
   expect screen_after("{review}6   ").contains("Review: the habit   Page 8 of 8")
   expect screen_after("{review}6n{six_stays}1y").contains("Review: summary")
+}
+
+test "Enter and a round's digit turn the page, other keys don't, and n brings on the next host" {
+  var game = Game(1)
+  expect game.press(" {to_review}\r").contains("Review: round 1   Page 2 of 8")
+  page = game.press("3")
+  expect page.contains("Review: round 3   Page 4 of 8")
+  for key in "078sty\x1b".chars { expect game.press("{key}") == page }
+
+  text = game.press("n")
+  expect text.contains("Round 1 of 6   Coins 0") and text.contains("Chef Vesper")
+}
+
+test "the review waits behind the rules" {
+  var game = Game(1)
+  page = game.press(" {to_review}3")
+  for key in ["?", "n", "5", right] { expect game.press(key).contains("How to play") }
+  expect game.press("\r") == page
+}
+
+test "the review waits while the terminal is too small" {
+  var game = Game(1)
+  page = game.press(" {to_review}3")
+  game.session.resize((79, 24))
+  for key in ["", "n", "?", "5"] {
+    expect game.press(key).trim() == "Make the terminal at least 80 by 24, or press q to quit."
+  }
+
+  game.session.resize((80, 24))
+  expect game.press("") == page
 }
 
 test "a round's page has each choice's worth, and each habit's odds" {

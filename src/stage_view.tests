@@ -1,6 +1,6 @@
 // Playing the rounds, from the keys to the screen.
 import random
-import ./driver { Game, screen_after, six_stays }
+import ./driver { Game, screen_after, six_stays, to_review }
 import ./habit { Habit }
 import ./review { Review }
 import ./screens { doors_with }
@@ -26,6 +26,15 @@ test "each choice opens every door, and pays what it should" {
   text = screen_after(keys)
   expect text.contains(words) and text.contains("Round 1 of 6   Coins {coins}")
   expect text.count("(o o)") == 5 and text.count("|100|") == 1
+}
+
+test "the host cheers a win and gloats over a goat, and Enter goes on as Space does" {
+  var game = Game(1)
+  text = game.press("\r34")
+  expect text.contains("Baron Tuppence")
+    and text.contains("Curses! Door 4 it is. You win 100 coins.")
+  expect game.press("\r").contains("Round 2 of 6   Coins 100")
+  expect game.press("3s").contains("A goat! How delicious. The prize was behind door 1.")
 }
 
 test "a door that can't be switched to is refused, with the reason" {
@@ -86,6 +95,19 @@ test "the same host stands by the doors all through a show" (seed: Int) {
 test "the next host starts afresh" {
   text = screen_after("{six_stays}1yn")
   expect text.contains("Round 1 of 6   Coins 0") and not text.contains("yes")
+}
+
+test "the hosts' names come round again after 66, with a number" {
+  var game = Game(1)
+  _ = game.press(" ")
+  names = List.filled_by(68, _ => {
+    name = "{game.press("").lines()[10][11..]}"
+    _ = game.press("{to_review}n")
+    name
+  })
+
+  expect names[..2] == ["Baron Tuppence", "Chef Vesper"]
+  expect names[65..] == ["Auntie Fennick", "Baron Tuppence 2", "Chef Vesper 2"]
 }
 
 fn notebook_line(scene: Scene, prize: Door?) -> Text {
