@@ -1,9 +1,8 @@
 // What the coach says. It's given only what the player had seen.
 import ./fraction { Fraction }
-import ./grade
+import ./grade { Alternative }
 import ./habit { Habit }
 import ./odds
-import ./review { Alternative }
 import ./show { round_count }
 import ./wall { Door, Round, Scene }
 
@@ -35,7 +34,7 @@ pub fn for_round(past: [Round], scene: Scene) -> Lesson {
   require past.size < round_count
   claim never panics
   claim result.past == past and result.scene == scene
-  claim review.lists_choices(result.alternatives, past, scene)
+  claim grade.lists_choices(result.alternatives, past, scene)
   claim result.rows.size == Habit.all.size and every at, row in result.rows {
     row.habit == Habit.all[at]
       and row.has_rounds(past)
@@ -50,7 +49,7 @@ pub fn for_round(past: [Round], scene: Scene) -> Lesson {
     chance: odds.of_habit_when_choosing(host, past, scene),
   })
 
-  Lesson { past: copy past, scene, rows, alternatives: review.list_alternatives(past, scene) }
+  Lesson { past: copy past, scene, rows, alternatives: grade.list_alternatives(past, scene) }
 }
 
 pub fn for_show(past: [Round]) -> Lesson {

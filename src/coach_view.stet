@@ -1,9 +1,10 @@
 // The coach's page. It's drawn from a Lesson alone, so it can't show a secret.
 import extra/tui { Frame, Style }
 import ./coach { Lesson }
+import ./coins { to_coins }
+import ./grade { Alternative }
 import ./notes_view
 import ./paint
-import ./review { Alternative, to_coins }
 import ./review_view { belief_style, choice_words, grade_style }
 import ./wall { prize_coins }
 

@@ -84,3 +84,45 @@ pub proof fn luck_is_ignored(lucky: [Round], unlucky: [Round], at: Size) {
   require lucky[at].scene == unlucky[at].scene and lucky[at].choice == unlucky[at].choice
   claim judge(lucky, at) == judge(unlucky, at)
 }
+
+// A choice that was on offer. The payment has no `chance`, since it isn't a gamble.
+pub data Alternative { choice: Choice, chance: Fraction?, worth: Fraction, is_best: Bool }
+
+// Whether these are the choices that were on offer, each with its own chance and worth, and marked
+// as best exactly when none of them is worth more.
+pub spec fn lists_choices(listed: [Alternative], past: [Round], scene: Scene) -> Bool {
+  past.size < round_count and listed.size == scene.choices().size and every at, each in listed {
+    each.choice == scene.choices()[at]
+      and each.worth == worth(each.choice, past, scene)
+      and if scene.door_for(each.choice) is some(door) {
+        each.chance == odds.of_door(door, past, scene)
+      } else {
+        each.chance is none
+      }
+      and each.is_best == every other in listed { each.worth.is_at_least(other.worth) }
+  }
+}
+
+pub fn list_alternatives(past: [Round], scene: Scene) -> List<Alternative> {
+  require past.size < round_count
+  claim never panics
+  claim lists_choices(result, past, scene)
+
+  choices = scene.choices()
+  worths = choices.map(choice => worth(choice, past, scene))
+  prove every each in worths { is_in_range(each) }
+  List.filled_by(choices.size, at => Alternative {
+    choice: choices[at],
+    chance: scene.door_for(choices[at]).map(door => odds.of_door(door, past, scene)),
+    worth: worths[at],
+    is_best: grade_of(worths[at], worths) is :sound,
+  })
+}
+
+pub proof fn one_is_best(listed: [Alternative], past: [Round], scene: Scene) {
+  require lists_choices(listed, past, scene)
+  claim any each in listed { each.is_best }
+
+  worths = listed.map(each => each.worth)
+  prove listed[fraction.greatest_at(worths)].is_best
+}

@@ -1,22 +1,11 @@
 // Everything that the review says about a finished show.
+import ./coins { Coins, to_coins }
 import ./fraction { Fraction }
-import ./grade { Grade }
+import ./grade { Alternative, Grade }
 import ./habit { Habit }
 import ./odds
 import ./show { Record, round_count }
-import ./wall { Choice, Round, Scene }
-
-// An amount as it's shown and added up. A choice is graded by the exact fractions instead.
-pub type Coins = Decimal(2)
-
-pub fn to_coins(worth: Fraction) -> Coins {
-  claim worth.rounds_to(result.units, 100)
-
-  Coins.units(worth.share_of(100))
-}
-
-// A choice that was on offer. The payment has no `chance`, since it isn't a gamble.
-pub data Alternative { choice: Choice, chance: Fraction?, worth: Fraction, is_best: Bool }
+import ./wall { Round }
 
 // The chance of one habit when the player chose, and once they'd seen the prize.
 pub data Belief { habit: Habit, when_choosing: Fraction, afterward: Fraction }
@@ -32,21 +21,6 @@ pub data RoundReview {
 
 pub fn RoundReview.luck(self) -> Coins { Coins.units(100 * @round.winnings()) - @chosen_worth }
 
-// Whether these are the choices that were on offer, each with its own chance and worth, and marked
-// as best exactly when none of them is worth more.
-pub spec fn lists_choices(listed: [Alternative], past: [Round], scene: Scene) -> Bool {
-  past.size < round_count and listed.size == scene.choices().size and every at, each in listed {
-    each.choice == scene.choices()[at]
-      and each.worth == grade.worth(each.choice, past, scene)
-      and if scene.door_for(each.choice) is some(door) {
-        each.chance == odds.of_door(door, past, scene)
-      } else {
-        each.chance is none
-      }
-      and each.is_best == every other in listed { each.worth.is_at_least(other.worth) }
-  }
-}
-
 // Whether this is the review of that round, as it was played.
 pub spec fn RoundReview.is_of(self, rounds: [Round], at: Int) -> Bool {
   opaque
@@ -54,7 +28,7 @@ pub spec fn RoundReview.is_of(self, rounds: [Round], at: Int) -> Bool {
   (past, scene) = (rounds[..at], rounds[at].scene)
   @round == rounds[at]
     and @grade == grade.judge(rounds, at)
-    and lists_choices(@alternatives, past, scene)
+    and grade.lists_choices(@alternatives, past, scene)
     and grade.worth(@round.choice, past, scene).rounds_to(@chosen_worth.units, 100)
     and @alternatives.first_where(each => each.is_best) is some(best)
     and best.worth.rounds_to(@best_worth.units, 100)
@@ -78,8 +52,8 @@ fn review_round(rounds: [Round], at: Size) -> RoundReview {
 
   (past, round) = (rounds[..at], rounds[at])
   scene = round.scene
-  alternatives = list_alternatives(past, scene)
-  proof one_is_best(alternatives, past, scene)
+  alternatives = grade.list_alternatives(past, scene)
+  proof grade.one_is_best(alternatives, past, scene)
   best = alternatives.first_where(each => each.is_best) else panic("one choice is worth the most")
   chosen = grade.worth(round.choice, past, scene)
   (chosen_worth, best_worth) = (to_coins(chosen), to_coins(best.worth))
@@ -104,30 +78,6 @@ fn belief_in(host: Habit, rounds: [Round], at: Size) -> Belief {
     when_choosing: odds.of_habit_when_choosing(host, rounds[..at], rounds[at].scene),
     afterward: odds.of_habit(host, rounds[..at + 1]),
   }
-}
-
-proof fn one_is_best(listed: [Alternative], past: [Round], scene: Scene) {
-  require lists_choices(listed, past, scene)
-  claim any each in listed { each.is_best }
-
-  worths = listed.map(each => each.worth)
-  prove listed[fraction.greatest_at(worths)].is_best
-}
-
-pub fn list_alternatives(past: [Round], scene: Scene) -> List<Alternative> {
-  require past.size < round_count
-  claim never panics
-  claim lists_choices(result, past, scene)
-
-  choices = scene.choices()
-  worths = choices.map(choice => grade.worth(choice, past, scene))
-  prove every each in worths { grade.is_in_range(each) }
-  List.filled_by(choices.size, at => Alternative {
-    choice: choices[at],
-    chance: scene.door_for(choices[at]).map(door => odds.of_door(door, past, scene)),
-    worth: worths[at],
-    is_best: grade.grade_of(worths[at], worths) is :sound,
-  })
 }
 
 // For each round, whether the player asked the coach before choosing.

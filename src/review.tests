@@ -102,27 +102,3 @@ test "the strongest evidence that six rounds can give doesn't overflow" {
   rounds = List.filled(show.round_count, samples.round(first_scene, 6, :switch(6)))
   expect review_of(rounds).likeliest == [:lefty, :nervous]
 }
-
-test "over many shows, doors win as often as the review says" {
-  set_time_limit(120s)
-
-  // For each tenth of the range of chances: the percentage points promised, and those delivered.
-  var promised = [0; 11], delivered = [0; 11], counts = [0; 11]
-  for seed in 0..1500 {
-    rounds = samples.random_rounds(seed)
-    for at, round in rounds {
-      for alternative in list_alternatives(rounds[..at], round.scene) {
-        chance = alternative.chance else continue
-        band = chance.share_of(10)
-        counts[band] += 1
-        promised[band] += chance.share_of(100)
-        if round.scene.door_for(alternative.choice) == round.prize { delivered[band] += 100 }
-      }
-    }
-  }
-
-  // One door's standard deviation is at most 50 points, so this allows three of them.
-  for band, count in counts {
-    expect (promised[band] - delivered[band]).abs() <= 150 * count.isqrt()
-  }
-}

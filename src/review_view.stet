@@ -1,12 +1,13 @@
 // The review that follows a show.
 import extra/tui { Frame, Style }
 import ./app { Page, last_page }
+import ./coins { Coins, to_coins }
 import ./fraction { Fraction }
 import ./grade { Grade, close_margin }
 import ./notes_view
 import ./odds
 import ./paint
-import ./review { Coins, Review, RoundReview, to_coins }
+import ./review { Review, RoundReview }
 import ./wall { Choice, Round, prize_coins }
 
 pub table grade_style(rating: Grade) -> Style {
