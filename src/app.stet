@@ -3,9 +3,9 @@ part proofs/app
 
 import random
 import ./cast { Host }
-import ./coach { Lesson }
+import ./coach { Coached, Lesson, uncoached }
 import ./habit { Habit }
-import ./review { Coached, Review, uncoached }
+import ./review { Review }
 import ./show { Show, round_count }
 import ./wall { Choice, Door, Round, Scene }
 

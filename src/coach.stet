@@ -1,10 +1,18 @@
-// What the coach says. It's given only what the player had seen.
+// What the coach says, and what it costs to ask. The coach is given only what the player had seen.
 import ./fraction { Fraction }
 import ./grade { Alternative }
 import ./habit { Habit }
 import ./odds
 import ./show { round_count }
 import ./wall { Door, Round, Scene }
+
+// For each round, whether the player asked the coach before choosing.
+pub type Coached = [Bool; round_count]
+
+pub const uncoached: Coached = [false; round_count]
+
+// What a coached round adds to the total that decides the letter. It isn't paid in coins.
+pub const price = 10
 
 // How often one habit would do what the host did in each finished round, and in this one with the
 // prize behind each shut door. `chance` is what all the rows together make of that habit.

@@ -1,8 +1,8 @@
 // The rules, with every number that the odds depend on. The game opens on this screen.
 import extra/tui { Frame }
+import ./coach
 import ./habit { Habit, favors_odds, otherwise_odds, usually_odds }
 import ./paint
-import ./review { coach_price }
 import ./wall { prize_coins }
 
 const how_to_play: Text = """
@@ -24,7 +24,7 @@ const grading = """
   """
 
 const coaching: Text = """
-  Before you choose, c asks a coach. Each coached round costs {coach_price} toward your
+  Before you choose, c asks a coach. Each coached round costs {coach.price} toward your
   letter and rules out an A+, but takes no coins. In the review, c is free.
   """
 

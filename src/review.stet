@@ -1,4 +1,5 @@
 // Everything that the review says about a finished show.
+import ./coach { Coached, uncoached }
 import ./coins { Coins, to_coins }
 import ./fraction { Fraction }
 import ./grade { Alternative, Grade }
@@ -79,14 +80,6 @@ fn belief_in(host: Habit, rounds: [Round], at: Size) -> Belief {
     afterward: odds.of_habit(host, rounds[..at + 1]),
   }
 }
-
-// For each round, whether the player asked the coach before choosing.
-pub type Coached = [Bool; round_count]
-
-pub const uncoached: Coached = [false; round_count]
-
-// What a coached round adds to the total that decides the letter. It isn't paid in coins.
-pub const coach_price = 10
 
 pub data Review {
   rounds: List<RoundReview>,
@@ -172,7 +165,7 @@ pub fn Review.best_worth(self) -> Coins { @rounds.sum(each => each.best_worth) }
 pub fn Review.given_up(self) -> Coins { @best_worth() - @chosen_worth() }
 pub fn Review.luck(self) -> Coins { @rounds.sum(each => each.luck()) }
 pub fn Review.coached_count(self) -> Int { @coached.count(is_coached => is_coached) }
-pub fn Review.coaching(self) -> Coins { Coins.units(100 * coach_price * @coached_count()) }
+pub fn Review.coaching(self) -> Coins { Coins.units(100 * coach.price * @coached_count()) }
 
 // The total that decides the letter.
 pub fn Review.penalty(self) -> Coins { @given_up() + @coaching() }

@@ -1,9 +1,9 @@
 // The review's pages: first as a player reaches them, and then against the model.
 import big
+import ./coach { Coached }
 import ./driver { Game, left, right, screen_after, six_stays, to_review }
 import ./habit { Habit }
 import ./model { amount_words }
-import ./review { Coached }
 import ./samples
 import ./screens { drawn, squeezed }
 import ./show { Record }

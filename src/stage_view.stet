@@ -2,10 +2,10 @@
 import extra/tui { Frame }
 import ./app { App }
 import ./cast { Character, Host }
+import ./coach
 import ./doors_view
 import ./notes_view
 import ./paint
-import ./review { coach_price }
 import ./show { round_count }
 import ./wall { Door, Round, Scene, doors, prize_coins }
 
@@ -96,6 +96,6 @@ fn choice_keys(scene: Scene, is_coached: Bool) -> List<(Text, Text)> {
 
   // A line with both a switch and the coach's price has no room for the word "coins".
   unit = if targets.is_empty() or is_coached { " coins" } else { "" }
-  price: Text = if is_coached { "" } else { " (costs {coach_price})" }
+  price: Text = if is_coached { "" } else { " (costs {coach.price})" }
   listed + [("t", "take {scene.payment}{unit}"), ("c", "coach{price}")]
 }
