@@ -4,8 +4,8 @@ import ./coach { Lesson }
 import ./coins { to_coins }
 import ./grade { Alternative }
 import ./notes_view
+import ./odds_view { choice_words, grade_style, habit_style }
 import ./paint
-import ./review_view { belief_style, choice_words, grade_style }
 import ./wall { prize_coins }
 
 const table_row = 3
@@ -73,7 +73,7 @@ fn draw_table(edit frame: Frame, lesson: Lesson) {
   for at, row in lesson.rows {
     past = row.by_round.map(cell => "{cell}")
     now = row.by_door.map(cell => "{cell}") + [row.chance.percent()]
-    style = belief_style(row.chance, chances)
+    style = habit_style(row.chance, chances)
     draw_line(edit frame, table_row + 1 + at, row.habit.title, past, now, style)
   }
 }

@@ -6,23 +6,10 @@ import ./fraction { Fraction }
 import ./grade { Grade, close_margin }
 import ./notes_view
 import ./odds
+import ./odds_view { choice_words, grade_style, habit_style }
 import ./paint
 import ./review { Review, RoundReview }
-import ./wall { Choice, Round, prize_coins }
-
-pub table grade_style(rating: Grade) -> Style {
-  :sound  => Style { color: :green, bold: true }
-  :close  => Style { color: :yellow, bold: true }
-  :costly => Style { color: :red, bold: true }
-}
-
-pub fn choice_words(choice: Choice) -> Text {
-  match choice {
-    :stay => "stay"
-    :switch(door) => "switch to {door}"
-    :take_payment => "payment"
-  }
-}
+import ./wall { Round, prize_coins }
 
 fn signed(amount: Coins) -> Text {
   if amount > 0 { "+{amount}" } else { "{amount}" }
@@ -207,12 +194,6 @@ fn draw_alternatives(edit frame: Frame, top: Int, each: RoundReview) {
   }
 }
 
-// The likeliest habits stand out, and those that are ruled out fade.
-pub fn belief_style(chance: Fraction, all: [Fraction]) -> Style {
-  if all.all(other => chance.is_at_least(other)) { return paint.gold }
-  if chance.numerator == 0 { paint.faint } else { paint.plain }
-}
-
 fn draw_beliefs(edit frame: Frame, top: Int, each: RoundReview) {
   scene = each.round.scene
   closed = scene.shut_doors()
@@ -226,7 +207,7 @@ fn draw_beliefs(edit frame: Frame, top: Int, each: RoundReview) {
 
   for place, belief in each.beliefs {
     (row, chance) = (top + 2 + place, belief.when_choosing)
-    style = belief_style(chance, each.beliefs.map(other => other.when_choosing))
+    style = habit_style(chance, each.beliefs.map(other => other.when_choosing))
     frame.put(4, row, belief.habit.title, style)
     paint.put_right(edit frame, 17, row, chance.percent(), style)
     if chance.numerator == 0 {
@@ -259,7 +240,7 @@ fn draw_habit_page(edit frame: Frame, review: Review) {
     end = 18 + 11 * at
     paint.put_right(edit frame, end, 4, "{at + 1}", paint.faint)
     for place, belief in each.beliefs {
-      style = belief_style(belief.afterward, each.beliefs.map(other => other.afterward))
+      style = habit_style(belief.afterward, each.beliefs.map(other => other.afterward))
       paint.put_right(edit frame, end, 5 + place, belief.afterward.percent(), style)
       frame.put(end + 1, 5 + place, bar(belief.afterward, 5), style)
     }
@@ -268,7 +249,7 @@ fn draw_habit_page(edit frame: Frame, review: Review) {
   last = review.rounds.last() else panic("a show has rounds")
   frame.put(2, 13, "The exact odds when you guessed", paint.heading)
   for place, belief in last.beliefs {
-    style = belief_style(belief.afterward, last.beliefs.map(other => other.afterward))
+    style = habit_style(belief.afterward, last.beliefs.map(other => other.afterward))
     frame.put(4, 5 + place, belief.habit.title, paint.plain)
     frame.put(4, 14 + place, belief.habit.title.pad_end(10) + "{belief.afterward}", style)
     if belief.habit == review.guess { frame.put(48, 14 + place, "your guess", paint.yours) }

@@ -7,7 +7,7 @@ import ./model { amount_words }
 import ./samples
 import ./screens { drawn, squeezed }
 import ./show { Record }
-import ./wall { Round, doors }
+import ./wall { Choice, Round, doors }
 
 const sample_show = "3s 3s 3t 3s 3s 3s "
 
