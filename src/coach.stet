@@ -92,9 +92,8 @@ pub fn Lesson.likeliest(self) -> List<Habit> {
     }
   }
 
-  @rows
-    .filter(row => @rows.all(other => row.chance.is_at_least(other.chance)))
-    .map(row => row.habit)
+  chances = @rows.map(row => row.chance)
+  @rows.filter(row => odds.is_likeliest(row.chance, chances)).map(row => row.habit)
 }
 
 // Whatever the player goes on to choose, the coach listed it, and marked it best exactly if it's

@@ -132,6 +132,11 @@ pub fn of_habit(host: Habit, past: [Round]) -> Fraction {
   Fraction(ways_so_far(host, past), Habit.all.sum(other => ways_so_far(other, past)))
 }
 
+// Whether the habit with this chance is likeliest, given all the habits' chances. Several may tie.
+pub fn is_likeliest(chance: Fraction, all: [Fraction]) -> Bool {
+  all.all(other => chance.is_at_least(other))
+}
+
 // The chance that the prize is behind this door, if the host has this habit. It's none if such a
 // host would never have done this.
 pub fn of_door_given(host: Habit, prize: Door, scene: Scene) -> Fraction? {

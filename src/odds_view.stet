@@ -2,6 +2,7 @@
 import extra/tui { Style }
 import ./fraction { Fraction }
 import ./grade { Grade }
+import ./odds
 import ./paint
 import ./wall { Choice }
 
@@ -21,6 +22,6 @@ pub table grade_style(rating: Grade) -> Style {
 
 // The likeliest habits stand out, and those that are ruled out fade.
 pub fn habit_style(chance: Fraction, all: [Fraction]) -> Style {
-  if all.all(other => chance.is_at_least(other)) { return paint.gold }
+  if odds.is_likeliest(chance, all) { return paint.gold }
   if chance.numerator == 0 { paint.faint } else { paint.plain }
 }

@@ -118,9 +118,7 @@ pub fn Review.new(record: Record, coached: Coached = uncoached) -> Review {
     rounds: List.filled_by(record.rounds.size, at => review_round(record.rounds, at)),
     habit: record.habit,
     guess: record.guess,
-    likeliest: Habit.all.filter(
-      host => chances.all(other => chances[Int(host)].is_at_least(other))
-    ),
+    likeliest: Habit.all.filter(host => odds.is_likeliest(chances[Int(host)], chances)),
     coached,
   }
 }
