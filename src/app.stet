@@ -6,6 +6,7 @@ import ./cast { Host }
 import ./coach { Coached, Lesson, uncoached }
 import ./habit { Habit }
 import ./review { Review }
+import ./review_page { Page }
 import ./show { Show, round_count }
 import ./wall { Choice, Door, Round, Scene }
 
@@ -27,14 +28,10 @@ pub type Action =
   | go_on
   | pick_habit(Habit)
   | confirm_guess
-  | turn_to(Int)
+  | turn_to(Page)
   | meet_next_host
   | ask_coach
   | leave_coach
-
-// The review's pages are its summary, one for each round, and one about the habit.
-pub const last_page = round_count + 1
-pub type Page = Int where 0 <= it <= last_page
 
 // A door rolls up like a shutter, a row at a time.
 pub const shutter_height = 5
@@ -51,7 +48,7 @@ pub type App {
   pub readonly refused: Door? = none,
   // How much of each door that has just been opened is still covered.
   pub readonly shutter_rows: ShutterRows = 0,
-  pub readonly page: Page = 0,
+  pub readonly page: Page = :summary,
   // The coach's page, while it's open. It covers the stage or the review, and the rules cover it.
   pub readonly lesson: Lesson? = none,
   pub readonly shows_help: Bool = true,
@@ -243,17 +240,14 @@ fn App.confirm_guess(edit self) {
   @stage = :reviewing(review)
 }
 
-// There's no page before the first or after the last, so asking for one does nothing.
-fn App.turn_to(edit self, page: Int) {
-  if Page.of(page) is some(found) { @page = found }
-}
+fn App.turn_to(edit self, page: Page) { @page = page }
 
 fn App.meet_next_host(edit self) {
   if @stage is not :reviewing(_) { return }
   @show = Show.new(edit @rng)
   @hosts_met += 1
   @coached = uncoached
-  @page = 0
+  @page = :summary
   @stage = :marking
 }
 
@@ -268,15 +262,17 @@ fn App.leave_coach(edit self) { @lesson = none }
 pub fn App.lesson_on_offer(self) -> Lesson? {
   claim never panics
   claim if @stage is :choosing(scene) { result == coach.for_round(@show.rounds, scene) }
-  claim if @stage is :reviewing(_) and not 1 <= @page <= round_count {
+  claim if @stage is :reviewing(_) and @page is not :round(_) {
     result == coach.for_show(@show.rounds)
   }
 
   rounds = @show.rounds
   match @stage {
     :choosing(scene) => coach.for_round(rounds, scene)
-    :reviewing(_) if @page == 0 or @page == last_page => coach.for_show(rounds)
-    :reviewing(_) => coach.for_round(rounds[..@page - 1], rounds[@page - 1].scene)
+    :reviewing(_) => match @page {
+      :round(at) => coach.for_round(rounds[..at], rounds[at].scene)
+      :summary | :habit => coach.for_show(rounds)
+    }
     :marking | :revealing(_) | :guessing(_) => none
   }
 }

@@ -1,9 +1,10 @@
 // The coach's page: first against the model, and then as a player opens and leaves it.
-import ./app { App, Page, Stage, last_page }
+import ./app { App, Stage }
 import ./coach { best_choices, best_review, best_rounds }
 import ./driver { Game, left, right, screen_after }
 import ./habit { Habit }
 import ./model
+import ./review_page { Page }
 import ./samples
 import ./screens { doors_with, drawn, key_line, squeezed }
 import ./wall { Door, Round, Scene }
@@ -133,7 +134,7 @@ test "doing as the page says with its cells gives its chances and its worths" (s
 }
 
 test "every page of the review offers the coach, for nothing" {
-  page = each(0..=last_page)
+  page = each(0..8)
   expect key_line(best_review(" ".repeat(page)))
     == "← →  turn the page   1-6  round   n  next host   c  coach   ?  rules   q  quit"
 }

@@ -1,5 +1,4 @@
 // Which rounds are out of character, and where the screens flag them.
-import ./app { last_page }
 import ./driver { Game, right, screen_after, six_rounds, to_review }
 import ./habit { Habit }
 import ./model
@@ -107,7 +106,7 @@ test "nothing is flagged before the guess, or on any of the coach's pages" {
   for key in " {"3cct ".repeat(6)}1".chars { expect has_no_flag(game.press("{key}")) }
 
   expect not has_no_flag(game.press("y"))
-  for _ in 0..=last_page {
+  for _ in 0..8 {
     page = game.press("c")
     expect page.lines()[0].contains("Coach: ") and has_no_flag(page)
     _ = game.press("c{right}")
@@ -117,6 +116,7 @@ test "nothing is flagged before the guess, or on any of the coach's pages" {
 test "a show can be out of character in every round" {
   rounds = List.filled(6, samples.round(samples.scene(4, [1, 2, 3]), 5))
   record = Record { rounds, guess: :lefty, habit: :righty }
-  expect review_view.page_rows(Review(record), 0)[8] == "The host was out of character in 6 rounds."
+  expect review_view.page_rows(Review(record), :summary)[8]
+    == "The host was out of character in 6 rounds."
   review_view.check_pages(record)
 }

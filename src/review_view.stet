@@ -1,6 +1,5 @@
 // The review that follows a show.
 import extra/tui { Frame, Style }
-import ./app { Page, last_page }
 import ./coins { Coins, to_coins }
 import ./fraction { Fraction }
 import ./grade { Grade, close_margin }
@@ -9,6 +8,7 @@ import ./odds
 import ./odds_view { choice_words, grade_style, habit_style }
 import ./paint
 import ./review { Review, RoundReview }
+import ./review_page { Page, pages }
 import ./wall { Round, prize_coins }
 
 fn signed(amount: Coins) -> Text {
@@ -27,18 +27,13 @@ fn shortfall(amount: Coins, grades: [Grade]) -> Text {
 }
 
 pub fn draw(edit frame: Frame, review: Review, page: Page) {
-  topic: Text = if page == 0 {
-    draw_summary(edit frame, review)
-    "summary"
-  } else if page == last_page {
-    draw_habit_page(edit frame, review)
-    "the habit"
-  } else {
-    draw_round(edit frame, review, review.rounds[page - 1])
-    "round {page}"
+  match page {
+    :summary => draw_summary(edit frame, review)
+    :round(at) => draw_round(edit frame, review, review.rounds[at])
+    :habit => draw_habit_page(edit frame, review)
   }
 
-  paint.title_bar(edit frame, "Review: {topic}   Page {page + 1} of {last_page + 1}")
+  paint.title_bar(edit frame, "Review: {topic(page)}   Page {page.number()} of {pages.size}")
   paint.key_bar(edit frame, [
     ("← →", "turn the page"),
     ("1-6", "round"),
@@ -47,6 +42,14 @@ pub fn draw(edit frame: Frame, review: Review, page: Page) {
     ("?", "rules"),
     ("q", "quit"),
   ])
+}
+
+fn topic(page: Page) -> Text {
+  match page {
+    :summary => "summary"
+    :round(at) => "round {at + 1}"
+    :habit => "the habit"
+  }
 }
 
 const flag_legend = "! out of character"
@@ -115,8 +118,8 @@ fn draw_coaching(edit frame: Frame, review: Review) {
   frame.put(0, 16, "* coached", paint.yours)
 }
 
-fn draw_headline(edit frame: Frame, row: Int, topic: Str, outcome: Str, words: Str) {
-  frame.put(2, row, topic, paint.heading)
+fn draw_headline(edit frame: Frame, row: Int, title: Str, outcome: Str, words: Str) {
+  frame.put(2, row, title, paint.heading)
   frame.put(13, row, outcome, paint.gold)
   frame.put(22, row, words, paint.plain)
 }

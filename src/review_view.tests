@@ -109,7 +109,7 @@ fn page_text(review: Review, page: Page) -> Text { page_frame(review, page).text
 test "every fraction is shown whole" (seed: Int) {
   review = Review(Record { rounds: samples.random_rounds(seed), guess: :fair, habit: :fair })
   for at, each in review.rounds {
-    words = page_text(review, at + 1).words().map(word => "{word}")
+    words = page_text(review, :round(at)).words().map(word => "{word}")
     for chance in each.alternatives.filter_map(alternative => alternative.chance) {
       expect words.has("{chance}")
     }
@@ -119,7 +119,7 @@ test "every fraction is shown whole" (seed: Int) {
     }
   }
 
-  words = page_text(review, last_page).words().map(word => "{word}")
+  words = page_text(review, :habit).words().map(word => "{word}")
   for belief in review.rounds[5].beliefs { expect words.has("{belief.afterward}") }
 }
 
@@ -170,7 +170,7 @@ fn model_offer(host: Habit, round: Round) -> Text {
 
 fn check_round_pages(review: Review, record: Record) {
   for at, round in record.rounds {
-    (rows, past) = (page_rows(review, at + 1), record.rounds[..at])
+    (rows, past) = (page_rows(review, :round(at)), record.rounds[..at])
     is_flagged = model.is_out_of_character(record.habit, round)
     expect rows[3].contains(" {model_offer(record.habit, round)} ")
     expect rows[4] == if is_flagged { "! out of character" } else { "" }
@@ -196,7 +196,7 @@ fn check_round_pages(review: Review, record: Record) {
 }
 
 fn check_summary(review: Review, record: Record, coached: [Int] = []) {
-  (rows, rounds) = (page_rows(review, 0), record.rounds)
+  (rows, rounds) = (page_rows(review, :summary), record.rounds)
   var all_chosen = 0, all_best = 0, all_won = 0, misses = List<Str>()
   for at, round in rounds {
     (past, scene, won) = (rounds[..at], round.scene, round.winnings())
@@ -249,7 +249,7 @@ fn check_summary(review: Review, record: Record, coached: [Int] = []) {
 }
 
 fn check_habit_page(review: Review, record: Record) {
-  rows = page_rows(review, last_page)
+  rows = page_rows(review, :habit)
   expect not rows.any(row => row.contains("!"))
   expect rows[2].ends_with("Every habit began at {model.of_habit(:fair, []).in_lowest_terms()}.")
   for at, host in Habit.all {
@@ -264,7 +264,7 @@ fn check_habit_page(review: Review, record: Record) {
 
   guessed = model.of_habit(record.guess, record.rounds)
   likelier = Habit.all.filter(host => model.of_habit(host, record.rounds).is_over(guessed))
-  verdict = page_rows(review, 0)[7]
+  verdict = page_rows(review, :summary)[7]
   expect verdict.contains("a sound guess") == likelier.is_empty()
   expect verdict.contains(": right") == (record.guess == record.habit)
   for host in Habit.all {
@@ -298,7 +298,7 @@ test "coaching shows on the summary as the model says, and on no other page" (
   record = Record { rounds, guess: :fair, habit: truth }
   (review, usual) = (Review(record, coached), Review(record))
   check_summary(review, record, [0, 1, 2, 3, 4, 5].filter(at => coached[at]))
-  for page in 1..=last_page {
+  for page in pages.filter(page => page is not :summary) {
     expect page_frame(review, page).runs() == page_frame(usual, page).runs()
   }
 }
@@ -320,16 +320,16 @@ test "the pages agree with the model when one round comes up six times" {
 test "a show of sound choices is praised, even if it won nothing" {
   rounds = List.filled(6, samples.round(samples.scene(4, [1, 2, 3]), 6, :switch(5)))
   record = Record { rounds, guess: :fair, habit: :fair }
-  expect page_rows(Review(record), 0)[2] == "Decisions A+ Every choice was sound."
+  expect page_rows(Review(record), :summary)[2] == "Decisions A+ Every choice was sound."
   check_pages(record)
 }
 
 test "a choice that gave up less than 0.01 is said to" {
   record = Record { rounds: samples.near_miss(6), guess: :fair, habit: :fair }
   review = Review(record)
-  expect page_rows(review, 0)[2]
+  expect page_rows(review, :summary)[2]
     == "Decisions A 5 of 6 sound. You gave up under 0.01 coins of worth."
-  expect page_rows(review, 6)[3].ends_with("The best was worth under 0.01 more.")
+  expect page_rows(review, :round(5))[3].ends_with("The best was worth under 0.01 more.")
   check_pages(record)
 }
 
@@ -359,7 +359,7 @@ fn check_given_up(rounds: [Round]) {
     exact = model.given_up(round.choice, rounds[..at], round.scene)
     if exact.part.is_zero() { continue }
 
-    rows = page_rows(review, at + 1)
+    rows = page_rows(review, :round(at))
     words = words_between(rows[3], "The best was worth ", " more.")
     said = check_amount(words, exact, 1)
     is_within_five = said < 5_00 or (said == 5_00 and not words.starts_with("just over"))
@@ -370,7 +370,11 @@ fn check_given_up(rounds: [Round]) {
   }
 
   if misses > 0 {
-    _ = check_amount(words_between(page_rows(review, 0)[2], "gave up ", " coins"), total, misses)
+    _ = check_amount(
+      words_between(page_rows(review, :summary)[2], "gave up ", " coins"),
+      total,
+      misses,
+    )
   }
 }
 
@@ -414,11 +418,11 @@ fn model_style(host: Habit, chances: [model.Ratio]) -> Style {
 test "the review's bars and colors agree with the model" (seed: Int) {
   rounds = samples.random_rounds(seed)
   review = Review(Record { rounds, guess: :fair, habit: :fair })
-  pages = List.filled_by(last_page + 1, page => page_frame(review, page).runs())
+  (summary, habit_page) = (page_frame(review, :summary).runs(), page_frame(review, :habit).runs())
   for at, round in rounds {
-    (rows, past, scene) = (pages[at + 1], rounds[..at], round.scene)
+    (rows, past, scene) = (page_frame(review, :round(at)).runs(), rounds[..at], round.scene)
     rating = model.grade(round.choice, past, scene)
-    for row in [rows[2], pages[0][10 + at]] {
+    for row in [rows[2], summary[10 + at]] {
       expect styles_of(rating, row).map(style => style.color) == [model_color(rating)]
     }
 
@@ -438,9 +442,9 @@ test "the review's bars and colors agree with the model" (seed: Int) {
 
   by_round = List.filled_by(6, at => Habit.all.map(host => model.of_habit(host, rounds[..at + 1])))
   for place, host in Habit.all {
-    row = pages[last_page][5 + place]
+    row = habit_page[5 + place]
     expect bar_sizes(row) == by_round.map(all => all[place].rounded(5)).filter(size => size > 0)
-    expect styles_of(host.title, pages[last_page][14 + place]) == [model_style(host, by_round[5])]
+    expect styles_of(host.title, habit_page[14 + place]) == [model_style(host, by_round[5])]
 
     // Neighbors of one style share a run, so this has a style for each percentage in a run.
     expect row.flat_map(run => List.filled(run.text.count("%"), run.style))

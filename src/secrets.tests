@@ -7,7 +7,7 @@ import ./app { Action, App }
 import ./driver { Game, screen_after }
 import ./habit { Habit }
 import ./samples { show_of }
-import ./show { Show }
+import ./show { RoundIndex, Show }
 import ./wall { Choice, Door, Round, Scene, doors }
 
 // A frame, the keys that it listens for, and how long it is until the next.
@@ -69,8 +69,6 @@ test "every habit that fits a show looks the same, up to the guess" (seed: Int) 
     check_alike(seed, show_of(seed), twin, keys)
   }
 }
-
-type RoundIndex = Int where 0 <= it < show.round_count
 
 test "a round looks the same until the choice, wherever the prize is" (seed: Int, at: RoundIndex) {
   set_time_limit(120s)
@@ -168,7 +166,7 @@ test "a round's coach's page is the same in the review, whatever the secrets and
   var rng = random.new(seed)
   rounds = samples.random_rounds(seed)
   (past, scene) = (rounds[..at], rounds[at].scene)
-  reviewed = actions_for(rounds) + [:pick_habit(:fair), :confirm_guess, :turn_to(at + 1)]
+  reviewed = actions_for(rounds) + [:pick_habit(:fair), :confirm_guess, :turn_to(:round(at))]
   var later = Game { app: game_after(seed, show_of(seed), reviewed) }
   page = sights(edit later, "c")
 

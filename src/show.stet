@@ -5,6 +5,9 @@ import ./wall { Choice, Door, Payment, Round, Scene }
 
 pub const round_count = 6
 
+// Where a round comes in its show, from 0.
+pub type RoundIndex = Int where 0 <= it < round_count
+
 const payments: [Payment; 6] = [15, 20, 25, 30, 35, 40]
 
 // All of a round's luck. It's settled before the show starts, so it can't depend on the player.

@@ -1,12 +1,14 @@
 // Which screen is shown, and what each key does.
 import extra/term_ui as ui
 import extra/tui { Frame }
-import ./app { Action, App, Page, last_page }
+import ./app { Action, App }
 import ./coach_view
 import ./habit { Habit }
 import ./help_view
 import ./paint
+import ./review_page { Page }
 import ./review_view
+import ./show { round_count }
 import ./stage_view
 import ./wall { doors }
 
@@ -110,11 +112,11 @@ fn guess_action() -> Action? {
 }
 
 fn review_action(page: Page) -> Action? {
-  for round_page in 1..last_page {
-    if is_digit_pressed(round_page) { return :turn_to(round_page) }
+  for at in 0..round_count {
+    if is_digit_pressed(at + 1) { return :turn_to(:round(at)) }
   }
 
-  if ui.is_pressed(:left) { return :turn_to(page - 1) }
-  if ui.is_pressed(:right) or is_go_on_pressed() { return :turn_to(page + 1) }
+  if ui.is_pressed(:left) { return :turn_to(try page.previous()) }
+  if ui.is_pressed(:right) or is_go_on_pressed() { return :turn_to(try page.next()) }
   if is_letter_pressed('n') { :meet_next_host } else { none }
 }

@@ -45,7 +45,7 @@ pub proof fn lesson_is_unchanged(during: App, later: App) {
   require during.stage is :choosing(_) and later.stage is :reviewing(_)
   require during.show.rounds.is_prefix_of(later.show.rounds)
   require during.show.scene == later.show.rounds[during.show.rounds.size].scene
-  require later.page == during.round_number()
+  require later.page is :round(at) and at + 1 == during.round_number()
   claim during.lesson_on_offer() == later.lesson_on_offer()
 }
 
