@@ -9,6 +9,7 @@ import ./odds_view { choice_words, grade_style, habit_style }
 import ./paint
 import ./review { Review, RoundReview }
 import ./review_page { Page, pages }
+import ./show { round_count }
 import ./wall { Round, prize_coins }
 
 fn signed(amount: Coins) -> Text {
@@ -67,55 +68,26 @@ const glossary: Text = """
   Amounts are rounded here, but each choice is graded by its exact worth.
   """
 
+// The summary's table has a heading, a row for each round, and a row of totals.
+const heading_row = 9
+const first_round_row = heading_row + 1
+const totals_row = first_round_row + round_count
+
 fn draw_summary(edit frame: Frame, review: Review) {
+  draw_headlines(edit frame, review)
+  draw_table(edit frame, review)
+  draw_legend(edit frame, review)
+  paint.put_lines(edit frame, 2, totals_row + 2, glossary, paint.faint)
+}
+
+fn draw_headlines(edit frame: Frame, review: Review) {
   draw_headline(edit frame, 2, "Decisions", review.letter(), decisions_words(review))
-  if review.coached_count() > 0 { draw_coaching(edit frame, review) }
+  if review.coached_count() > 0 { frame.put(22, 3, coaching_words(review), paint.plain) }
   luck = "Your choices were worth {review.chosen_worth()} coins. You won {review.winnings()}."
   draw_headline(edit frame, 4, "Luck", signed(review.luck()), luck)
   draw_headline(edit frame, 6, "Habit", review.habit.title, "The host {review.habit.summary}.")
   frame.put(22, 7, guess_words(review), paint.plain)
   frame.put(22, 8, character_words(review), paint.plain)
-
-  notes_view.draw_sketch_heading(edit frame, 4, 9)
-  frame.put(29, 9, "choice       grade", paint.faint)
-  draw_amounts(edit frame, 9, ["worth", "best", "won", "luck"], paint.faint)
-  for at, each in review.rounds {
-    (row, round) = (10 + at, each.round)
-    frame.put(2, row, "{at + 1}", paint.faint)
-    draw_flagged_sketch(edit frame, 4, row, review, round)
-    frame.put(29, row, choice_words(round.choice), paint.plain)
-    frame.put(42, row, each.grade.name, grade_style(each.grade))
-    amounts: [Text; 4] = [
-      "{each.chosen_worth}",
-      "{each.best_worth}",
-      "{round.winnings()}",
-      signed(each.luck()),
-    ]
-    draw_amounts(edit frame, row, amounts, paint.plain)
-  }
-
-  if review.out_of_character_count() > 0 { frame.put(11, 16, flag_legend, paint.gold) }
-
-  totals: [Text; 4] = [
-    "{review.chosen_worth()}",
-    "{review.best_worth()}",
-    "{review.winnings()}",
-    signed(review.luck()),
-  ]
-  frame.put(42, 16, "total", paint.strong)
-  draw_amounts(edit frame, 16, totals, paint.strong)
-  paint.put_lines(edit frame, 2, 18, glossary, paint.faint)
-}
-
-fn draw_coaching(edit frame: Frame, review: Review) {
-  rounds = review.coached_count().with_noun("round", "rounds")
-  words = "Coaching in {rounds} adds {review.coaching()}, for {review.penalty()} in all."
-  frame.put(22, 3, words, paint.plain)
-  for at, is_coached in review.coached {
-    if is_coached { frame.put(0, 10 + at, "*", paint.yours) }
-  }
-
-  frame.put(0, 16, "* coached", paint.yours)
 }
 
 fn draw_headline(edit frame: Frame, row: Int, title: Str, outcome: Str, words: Str) {
@@ -124,8 +96,47 @@ fn draw_headline(edit frame: Frame, row: Int, title: Str, outcome: Str, words: S
   frame.put(22, row, words, paint.plain)
 }
 
+fn draw_table(edit frame: Frame, review: Review) {
+  notes_view.draw_sketch_heading(edit frame, 4, heading_row)
+  frame.put(29, heading_row, "choice       grade", paint.faint)
+  draw_amounts(edit frame, heading_row, ["worth", "best", "won", "luck"], paint.faint)
+  for at in 0..review.rounds.size { draw_table_row(edit frame, review, at) }
+
+  totals: [Text; 4] = [
+    "{review.chosen_worth()}",
+    "{review.best_worth()}",
+    "{review.winnings()}",
+    signed(review.luck()),
+  ]
+  frame.put(42, totals_row, "total", paint.strong)
+  draw_amounts(edit frame, totals_row, totals, paint.strong)
+}
+
+fn draw_table_row(edit frame: Frame, review: Review, at: Size) {
+  each = review.rounds[at]
+  (row, round) = (first_round_row + at, each.round)
+  if review.coached[at] { frame.put(0, row, "*", paint.yours) }
+  frame.put(2, row, "{at + 1}", paint.faint)
+  draw_flagged_sketch(edit frame, 4, row, review, round)
+  frame.put(29, row, choice_words(round.choice), paint.plain)
+  frame.put(42, row, each.grade.name, grade_style(each.grade))
+  amounts: [Text; 4] = [
+    "{each.chosen_worth}",
+    "{each.best_worth}",
+    "{round.winnings()}",
+    signed(each.luck()),
+  ]
+  draw_amounts(edit frame, row, amounts, paint.plain)
+}
+
 fn draw_amounts(edit frame: Frame, row: Int, amounts: [Text; 4], style: Style) {
   for at, end in [56, 64, 69, 78] { paint.put_right(edit frame, end, row, amounts[at], style) }
+}
+
+// Explains just the marks that the table has, to the left of its totals.
+fn draw_legend(edit frame: Frame, review: Review) {
+  if review.coached_count() > 0 { frame.put(0, totals_row, "* coached", paint.yours) }
+  if review.out_of_character_count() > 0 { frame.put(11, totals_row, flag_legend, paint.gold) }
 }
 
 fn decisions_words(review: Review) -> Text {
@@ -133,6 +144,11 @@ fn decisions_words(review: Review) -> Text {
   if sound == all { return "Every choice was sound." }
   given_up = shortfall(review.given_up(), review.rounds.map(each => each.grade))
   "{sound} of {all} sound. You gave up {given_up} coins of worth."
+}
+
+fn coaching_words(review: Review) -> Text {
+  rounds = review.coached_count().with_noun("round", "rounds")
+  "Coaching in {rounds} adds {review.coaching()}, for {review.penalty()} in all."
 }
 
 fn guess_words(review: Review) -> Text {
