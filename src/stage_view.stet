@@ -1,9 +1,10 @@
-// The screen on which the rounds are played.
+// The screen on which the rounds are played and the habit is named.
 import extra/tui { Frame }
 import ./app { App }
 import ./cast { Character, Host }
 import ./coach
 import ./doors_view
+import ./habit { Habit }
 import ./notes_view
 import ./paint
 import ./show { round_count }
@@ -13,27 +14,55 @@ const host_row = 10
 
 pub fn draw(edit frame: Frame, app: App) {
   paint.title_bar(edit frame, "{heading(app)}   Coins {app.show.winnings()}")
-  match app.stage {
-    :marking => doors_view.draw_closed(edit frame)
-    :choosing(scene) => doors_view.draw_scene(edit frame, scene, app.shutter_rows)
-    :revealing(round) => doors_view.draw_reveal(edit frame, round, app.shutter_rows)
-    :guessing(_) | :reviewing(_) => {
-      // Shut doors would look like a new round, so these don't wait for their shutters.
-      last = app.show.rounds.last() else panic("the guess comes after the rounds")
-      doors_view.draw_reveal(edit frame, last, shutter_rows: 0)
-    }
-  }
-
-  draw_host(edit frame, app.host(), speech(app))
   notes_view.draw_habits(edit frame, is_numbered: app.stage is :guessing(_))
-  if app.stage is :guessing(some(picked)) { notes_view.draw_pick(edit frame, picked) }
   notes_view.draw_notebook(edit frame, app.show.rounds, app.show.scene)
-  paint.key_bar(edit frame, keys(app) + [("?", "rules"), ("q", "quit")])
+  match app.stage {
+    :marking => draw_marking(edit frame, app)
+    :choosing(scene) => draw_choosing(edit frame, app, scene)
+    :revealing(round) => draw_revealing(edit frame, app, round)
+    :guessing(picked) => draw_guessing(edit frame, app, picked)
+    :reviewing(_) => panic("the review is drawn by review_view, and never on the stage")
+  }
 }
 
 fn heading(app: App) -> Text {
   if app.stage is :guessing(_) { return "Name the habit" }
   "Round {app.round_number()} of {round_count}"
+}
+
+fn draw_marking(edit frame: Frame, app: App) {
+  doors_view.draw_closed(edit frame)
+  draw_host(edit frame, app.host(), "One door hides {prize_coins} coins. Which will you mark?")
+  draw_keys(edit frame, [("1-6", "mark a door")])
+}
+
+fn draw_choosing(edit frame: Frame, app: App, scene: Scene) {
+  doors_view.draw_scene(edit frame, scene, app.shutter_rows)
+  words = if app.refused is some(door) { refusal(scene, door) } else { offer(scene) }
+  draw_host(edit frame, app.host(), words)
+  draw_keys(edit frame, choice_keys(scene, is_coached: app.coached[app.show.rounds.size]))
+}
+
+fn draw_revealing(edit frame: Frame, app: App, round: Round) {
+  doors_view.draw_reveal(edit frame, round, app.shutter_rows)
+  host = app.host()
+  draw_host(edit frame, host, outcome(round, host.character))
+  draw_keys(edit frame, [("Space", "go on")])
+}
+
+fn draw_guessing(edit frame: Frame, app: App, picked: Habit?) {
+  // Shut doors would look like a new round, so these don't wait for their shutters.
+  last = app.show.rounds.last() else panic("the guess comes after the rounds")
+  doors_view.draw_reveal(edit frame, last, shutter_rows: 0)
+  draw_host(edit frame, app.host(), "That's the show! Now, can you name my little habit?")
+
+  var keys: List<(Text, Text)> = [("1-7", "pick a habit")]
+  if picked is some(habit) {
+    notes_view.draw_pick(edit frame, habit)
+    keys.push(("y", "name {habit.title}"))
+  }
+
+  draw_keys(edit frame, keys)
 }
 
 fn draw_host(edit frame: Frame, host: Host, words: Str) {
@@ -43,13 +72,8 @@ fn draw_host(edit frame: Frame, host: Host, words: Str) {
   frame.put(11, host_row + 1, words, paint.strong)
 }
 
-fn speech(app: App) -> Text {
-  match app.stage {
-    :marking => "One door hides {prize_coins} coins. Which will you mark?"
-    :choosing(scene) => if app.refused is some(door) { refusal(scene, door) } else { offer(scene) }
-    :revealing(round) => outcome(round, app.host().character)
-    :guessing(_) | :reviewing(_) => "That's the show! Now, can you name my little habit?"
-  }
+fn draw_keys(edit frame: Frame, take keys: List<(Text, Text)>) {
+  paint.key_bar(edit frame, keys + [("?", "rules"), ("q", "quit")])
 }
 
 fn offer(scene: Scene) -> Text {
@@ -77,16 +101,6 @@ fn outcome(round: Round, character: Character) -> Text {
   }
 
   "A goat! {character.gloat} The prize was behind door {round.prize}."
-}
-
-fn keys(app: App) -> List<(Text, Text)> {
-  match app.stage {
-    :marking => [("1-6", "mark a door")]
-    :choosing(scene) => choice_keys(scene, is_coached: app.coached[app.show.rounds.size])
-    :revealing(_) => [("Space", "go on")]
-    :guessing(some(picked)) => [("1-7", "pick a habit"), ("y", "name {picked.title}")]
-    :guessing(none) | :reviewing(_) => [("1-7", "pick a habit")]
-  }
 }
 
 fn choice_keys(scene: Scene, is_coached: Bool) -> List<(Text, Text)> {

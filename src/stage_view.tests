@@ -1,7 +1,6 @@
 // Playing the rounds, from the keys to the screen.
 import random
 import ./driver { Game, screen_after, six_stays, to_review }
-import ./habit { Habit }
 import ./review { Review }
 import ./screens { doors_with }
 import ./show { Record }
