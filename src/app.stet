@@ -130,7 +130,7 @@ pub fn App.act(edit self, action: Action) {
   // Nothing is picked at first, and only picking a habit moves the pick.
   claim if @stage is :guessing(picked) {
     match (old @stage, action) {
-      (:guessing(_), :pick_habit(host)) => picked == host
+      (:guessing(_), :pick_habit(habit)) => picked == habit
       (:guessing(earlier), _) => picked == earlier
       else => picked is none
     }
@@ -169,7 +169,7 @@ pub fn App.act(edit self, action: Action) {
     :choose(choice) => @choose(choice)
     :raise_shutters => @raise_shutters()
     :go_on => @go_on()
-    :pick_habit(host) => @pick_habit(host)
+    :pick_habit(habit) => @pick_habit(habit)
     :confirm_guess => @confirm_guess()
     :turn_to(page) => @turn_to(page)
     :meet_next_host => @meet_next_host()
@@ -223,18 +223,18 @@ fn App.go_on(edit self) {
   @stage = if @show.has_rounds_left() { :marking } else { :guessing(none) }
 }
 
-fn App.pick_habit(edit self, host: Habit) {
-  if @stage is :guessing(_) { @stage = :guessing(host) }
+fn App.pick_habit(edit self, habit: Habit) {
+  if @stage is :guessing(_) { @stage = :guessing(habit) }
 }
 
 fn App.confirm_guess(edit self) {
   claim never panics
-  claim if old @stage is :guessing(some(host)) {
-    @stage is :reviewing(review) and review.guess == host
+  claim if old @stage is :guessing(some(habit)) {
+    @stage is :reviewing(review) and review.guess == habit
   }
 
-  :guessing(some(host)) = @stage else return
-  record = @show.finish(host)
+  :guessing(some(habit)) = @stage else return
+  record = @show.finish(habit)
   review = Review(record, @coached)
   prove review.is_of(@show.rounds)
   @stage = :reviewing(review)

@@ -50,11 +50,11 @@ pub fn for_round(past: [Round], scene: Scene) -> Lesson {
       and row.chance == odds.of_habit_when_choosing(row.habit, past, scene)
   }
 
-  rows = Habit.all.map(host => Row {
-    habit: host,
-    by_round: round_cells(host, past),
-    by_door: scene.shut_doors().map(door => odds.of_scene(host, scene, door)),
-    chance: odds.of_habit_when_choosing(host, past, scene),
+  rows = Habit.all.map(habit => Row {
+    habit,
+    by_round: round_cells(habit, past),
+    by_door: scene.shut_doors().map(door => odds.of_scene(habit, scene, door)),
+    chance: odds.of_habit_when_choosing(habit, past, scene),
   })
 
   Lesson { past: copy past, scene, rows, alternatives: grade.list_alternatives(past, scene) }
@@ -71,24 +71,24 @@ pub fn for_show(past: [Round]) -> Lesson {
       and row.chance == odds.of_habit(row.habit, past)
   }
 
-  rows = Habit.all.map(host => Row {
-    habit: host,
-    by_round: round_cells(host, past),
+  rows = Habit.all.map(habit => Row {
+    habit,
+    by_round: round_cells(habit, past),
     by_door: [],
-    chance: odds.of_habit(host, past),
+    chance: odds.of_habit(habit, past),
   })
 
   Lesson { past: copy past, scene: none, rows, alternatives: [] }
 }
 
-fn round_cells(host: Habit, past: [Round]) -> List<Fraction> {
-  past.map(round => odds.of_scene(host, round.scene, round.prize))
+fn round_cells(habit: Habit, past: [Round]) -> List<Fraction> {
+  past.map(round => odds.of_scene(habit, round.scene, round.prize))
 }
 
 pub fn Lesson.likeliest(self) -> List<Habit> {
-  claim every host: Habit {
-    result.has(host) == any row in @rows {
-      row.habit == host and every other in @rows { row.chance.is_at_least(other.chance) }
+  claim every habit: Habit {
+    result.has(habit) == any row in @rows {
+      row.habit == habit and every other in @rows { row.chance.is_at_least(other.chance) }
     }
   }
 

@@ -54,7 +54,7 @@ pub fn draw(edit frame: Frame, lesson: Lesson) {
   paint.title_bar(edit frame, "Coach: {topic}")
   paint.put_lines(edit frame, 2, 1, caption, paint.plain)
   draw_table(edit frame, lesson)
-  likeliest = lesson.likeliest().map(host => host.title).join(", ")
+  likeliest = lesson.likeliest().map(habit => habit.title).join(", ")
   frame.put(2, 11, "Likeliest: {likeliest}", paint.gold)
 
   paint.put_lines(edit frame, 2, 13, method, paint.plain)

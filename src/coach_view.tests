@@ -22,21 +22,21 @@ fn table_rows(lines: [Str]) -> List<Text> { lines[3..12].map(line => squeezed(li
 fn model_table(past: [Round], current: Scene?) -> List<Text> {
   var headings = List.filled_by(past.size, at => "round {at + 1}")
   var cases = past.map(round => (round.scene, round.prize))
-  var chances = Habit.all.map(host => model.of_habit(host, past))
+  var chances = Habit.all.map(habit => model.of_habit(habit, past))
   if current is some(scene) {
     for door in wall.doors.filter(door => not scene.opened.has(door)) {
       headings.push("door {door}")
       cases.push((scene, door))
     }
 
-    chances = Habit.all.map(host => model.of_habit_when_choosing(host, past, scene))
+    chances = Habit.all.map(habit => model.of_habit_when_choosing(habit, past, scene))
   }
 
   var rows: List<Text> = ["Habit {headings.join(" ")} chance"], likeliest = List<Text>()
-  for at, host in Habit.all {
-    cells = cases.map(((scene, prize)) => model.of_scene(host, scene, prize).in_lowest_terms())
-    rows.push("{host.title} {cells.join(" ")} {chances[at].percent()}")
-    if not chances.any(other => other.is_over(chances[at])) { likeliest.push(host.title) }
+  for at, habit in Habit.all {
+    cells = cases.map(((scene, prize)) => model.of_scene(habit, scene, prize).in_lowest_terms())
+    rows.push("{habit.title} {cells.join(" ")} {chances[at].percent()}")
+    if not chances.any(other => other.is_over(chances[at])) { likeliest.push(habit.title) }
   }
 
   rows + ["Likeliest: {likeliest.join(", ")}"]

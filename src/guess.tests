@@ -34,12 +34,12 @@ fn guess_screen(keys: Str) -> Text { screen_after(six_stays + keys, seed: 7) }
 fn check_picked(text: Str, picked: Habit?) {
   rows = text.lines()
   expect rows[0].contains("Name the habit")
-  for at, host in Habit.all {
-    marker = if host == picked { "▶" } else { " " }
-    expect rows[14 + at].starts_with("{marker} {at + 1} {host.title}")
+  for at, habit in Habit.all {
+    marker = if habit == picked { "▶" } else { " " }
+    expect rows[14 + at].starts_with("{marker} {at + 1} {habit.title}")
   }
 
-  offer: Text = if picked is some(host) { "y  name {host.title}   " } else { "" }
+  offer: Text = if picked is some(habit) { "y  name {habit.title}   " } else { "" }
   expect key_line(text) == "1-7  pick a habit   {offer}?  rules   q  quit"
 }
 
@@ -66,8 +66,8 @@ test "no run of a round's keys spends the guess, and the last pick counts" (pick
   keys = picks.first_items(30).map(pick => "{round_keys[pick % round_keys.size]}").join("")
   picked = keys.bytes.filter(key => key.is_digit()).last().map(key => Habit.all[key - '1'])
   check_picked(guess_screen(keys), picked)
-  if picked is some(host) {
-    expect guess_screen("{keys}y").contains("You named {host.title}:")
+  if picked is some(habit) {
+    expect guess_screen("{keys}y").contains("You named {habit.title}:")
   }
 }
 

@@ -208,9 +208,9 @@ pub fn Habit.is_broken_in(self, round: Round) -> Bool {
 
 // A host whose dice told them to follow their habit is never said to have broken it. The offer's
 // die does that on all but its first and last sides, where it ignores the mark.
-pub proof fn following_is_never_flagged(host: Habit, round: Round, dice: Dice) {
-  require round.scene.opened == host.open_doors(round.prize, round.scene.marked, dice)
-  require round.scene.offers_switch == host.offers_switch(round.prize, round.scene.marked, dice)
-  require if host is :tempter | :angel { 1 <= dice.offer <= 3 } else { dice.taste < 2 }
-  claim not host.is_broken_in(round)
+pub proof fn following_is_never_flagged(habit: Habit, round: Round, dice: Dice) {
+  require round.scene.opened == habit.open_doors(round.prize, round.scene.marked, dice)
+  require round.scene.offers_switch == habit.offers_switch(round.prize, round.scene.marked, dice)
+  require if habit is :tempter | :angel { 1 <= dice.offer <= 3 } else { dice.taste < 2 }
+  claim not habit.is_broken_in(round)
 }

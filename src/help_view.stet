@@ -32,9 +32,9 @@ pub fn draw(edit frame: Frame) {
   paint.title_bar(edit frame, "How to play")
   paint.put_lines(edit frame, 2, 2, how_to_play, paint.plain)
   frame.put(2, 6, "Each host keeps one secret habit. All seven are equally likely.", paint.heading)
-  for at, host in Habit.all {
-    frame.put(4, 7 + at, host.title.pad_end(9), paint.strong)
-    frame.append(host.summary, paint.plain)
+  for at, habit in Habit.all {
+    frame.put(4, 7 + at, habit.title.pad_end(9), paint.strong)
+    frame.append(habit.summary, paint.plain)
   }
 
   paint.put_lines(edit frame, 2, 14, small_print, paint.plain)

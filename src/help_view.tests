@@ -1,7 +1,7 @@
 // These tests watch what the hosts really do, and expect the screens to say so.
 import ./driver { screen_after, to_review }
 import ./fraction { Fraction }
-import ./habit { Dice }
+import ./habit { Dice, offer_sides, pick_sides, taste_sides }
 import ./notes_view
 import ./review { Review }
 import ./samples
@@ -18,9 +18,9 @@ fn legend() -> Text {
 // The share of all rolls of the dice for which this happens.
 fn how_often(happens: fn(Dice) -> Bool) -> Fraction {
   var hits = 0, rolls = 0
-  for taste in 0..habit.taste_sides {
-    for pick in 0..habit.pick_sides {
-      for offer in 0..habit.offer_sides {
+  for taste in 0..taste_sides {
+    for pick in 0..pick_sides {
+      for offer in 0..offer_sides {
         rolls += 1
         if happens(Dice { taste, pick, offer }) { hits += 1 }
       }
@@ -34,13 +34,13 @@ fn times(share: Fraction) -> Text { "{share.numerator} times in {share.denominat
 
 test "a host favors their goats as often as the help and the legend say" {
   // The prize, the mark, and the one opening of the four that this host likes best.
-  (host, prize, marked, favorite) = each(
+  (habit, prize, marked, favorite) = each(
     (Habit.lefty, 6, 5, Opening { left: 1, middle: 2, right: 3 }),
     (Habit.righty, 1, 2, Opening { left: 4, middle: 5, right: 6 }),
     (Habit.lazy, 6, 1, Opening { left: 2, middle: 3, right: 4 }),
     (Habit.nervous, 1, 5, Opening { left: 3, middle: 4, right: 6 }),
   )
-  seen = how_often(dice => host.open_doors(prize, marked, dice) == favorite)
+  seen = how_often(dice => habit.open_doors(prize, marked, dice) == favorite)
 
   // It also comes up at random, so seen = favored + (1 - favored) / 4.
   favored = Fraction(4 * seen.numerator - seen.denominator, 3 * seen.denominator)
@@ -48,19 +48,20 @@ test "a host favors their goats as often as the help and the legend say" {
   expect legend().contains("Favors: {times(favored)}.")
 }
 
-fn offer_share(host: Habit, is_right: Bool) -> Fraction {
-  how_often(dice => host.offers_switch(1, if is_right { 1 } else { 2 }, dice))
+fn offer_share(habit: Habit, is_right: Bool) -> Fraction {
+  how_often(dice => habit.offers_switch(1, if is_right { 1 } else { 2 }, dice))
 }
 
 test "a host offers a switch as often as the help and the legend say" {
-  host = each(Habit.all)
-  if not host.summary.starts_with("usually offers a switch") {
-    expect offer_share(host, true) == Fraction(1, 1) and offer_share(host, false) == Fraction(1, 1)
+  habit = each(Habit.all)
+  if not habit.summary.starts_with("usually offers a switch") {
+    expect offer_share(habit, true) == Fraction(1, 1)
+      and offer_share(habit, false) == Fraction(1, 1)
     return
   }
 
-  is_right = host.summary.ends_with("if you're right")
-  (often, seldom) = (offer_share(host, is_right), offer_share(host, not is_right))
+  is_right = habit.summary.ends_with("if you're right")
+  (often, seldom) = (offer_share(habit, is_right), offer_share(habit, not is_right))
   expect help().contains(
     "Usually: offers {times(often)} then, and {seldom.numerator} in {seldom.denominator} otherwise."
   )
@@ -69,18 +70,18 @@ test "a host offers a switch as often as the help and the legend say" {
 
 // How often a summary's words about offers come true, as a player would read them: "usually if"
 // speaks of the rounds with such a mark.
-fn share_described(host: Habit) -> Fraction {
-  is_right = match host.summary {
+fn share_described(habit: Habit) -> Fraction {
+  is_right = match habit.summary {
     "usually offers a switch if you're right" => true
     "usually offers a switch if you're wrong" => false
-    else => panic("say here what {host.summary} means")
+    else => panic("say here what {habit.summary} means")
   }
 
   var offers = 0, rounds = 0
   for prize in doors.filter(prize => (prize == 1) == is_right) {
-    for offer in 0..habit.offer_sides {
+    for offer in 0..offer_sides {
       rounds += 1
-      if host.offers_switch(prize, 1, Dice { taste: 0, pick: 0, offer }) { offers += 1 }
+      if habit.offers_switch(prize, 1, Dice { taste: 0, pick: 0, offer }) { offers += 1 }
     }
   }
 
@@ -88,19 +89,19 @@ fn share_described(host: Habit) -> Fraction {
 }
 
 test "whatever the list says of a host's offers is true, as often as the legend says" {
-  host = each(Habit.all.filter(host => host.summary.contains("offer")))
-  share = share_described(host)
+  habit = each(Habit.all.filter(habit => habit.summary.contains("offer")))
+  share = share_described(habit)
   expect 2 * share.numerator > share.denominator
   expect legend().ends_with(": {times(share)}.")
 }
 
 test "the help names the hosts who may offer no switch, and they do open goats at random" {
-  withholders = Habit.all.filter(host => offer_share(host, true) != Fraction(1, 1))
-  names = withholders.map(host => host.title).join(" and ")
+  withholders = Habit.all.filter(habit => offer_share(habit, true) != Fraction(1, 1))
+  names = withholders.map(habit => habit.title).join(" and ")
   expect help().contains(". {names} open goats at random. The others always offer a switch.")
-  for host in withholders + [:fair] {
+  for habit in withholders + [:fair] {
     for scene in samples.all_scenes().filter(scene => scene.marked == 1) {
-      expect how_often(dice => host.open_doors(1, 1, dice) == scene.opened) == Fraction(1, 10)
+      expect how_often(dice => habit.open_doors(1, 1, dice) == scene.opened) == Fraction(1, 10)
     }
   }
 }
@@ -123,8 +124,8 @@ test "the help counts the doors, the coins, the habits and the rounds of a real 
 }
 
 test "the help and the legend list every habit whole" {
-  for host in Habit.all {
-    for text in [help(), legend()] { expect text.contains("{host.title} {host.summary}") }
+  for habit in Habit.all {
+    for text in [help(), legend()] { expect text.contains("{habit.title} {habit.summary}") }
   }
 }
 
@@ -153,13 +154,13 @@ fn rank(summary: Str, goat: Door, prize: Door, marked: Door) -> Int {
 }
 
 test "a host most often opens the goats that the list's words describe" {
-  (host, prize, marked) = (each(Habit.all), each(doors), each(doors))
+  (habit, prize, marked) = (each(Habit.all), each(doors), each(doors))
   goats = doors.filter(door => door != prize and door != marked)
   scenes = samples.all_scenes().filter(scene => scene.marked == marked and scene.offers_switch)
   legal = scenes.map(scene => scene.opened).filter(opening => not opening.has(prize))
-  shares = legal.map(opening => how_often(dice => host.open_doors(prize, marked, dice) == opening))
+  shares = legal.map(opening => how_often(dice => habit.open_doors(prize, marked, dice) == opening))
   for at, opening in legal {
-    ranks = goats.map(goat => (rank(host.summary, goat, prize, marked), opening.has(goat)))
+    ranks = goats.map(goat => (rank(habit.summary, goat, prize, marked), opening.has(goat)))
     fits_words = ranks.filter(goat => goat.1).all(shown => {
       ranks.filter(goat => not goat.1).all(hidden => shown.0 <= hidden.0)
     })

@@ -6,12 +6,12 @@ import ./habit { Habit }
 import ./wall { Choice, Door, Round, Scene, doors }
 
 // The chance, in 900ths, that this host does this with the prize behind this door.
-pub fn likelihood(host: Habit, scene: Scene, prize: Door) -> Int {
+pub fn likelihood(habit: Habit, scene: Scene, prize: Door) -> Int {
   opened = doors.filter(door => scene.opened.has(door))
   goats = doors.filter(door => door != prize and door != scene.marked)
   if not opened.all(door => goats.has(door)) { return 0 }
 
-  ranks = goats.map(door => match host {
+  ranks = goats.map(door => match habit {
     :lefty => door
     :righty => 7 - door
     :lazy => (door - scene.marked).abs()
@@ -31,7 +31,7 @@ pub fn likelihood(host: Habit, scene: Scene, prize: Door) -> Int {
   opening = (if is_favored { 120 / ties } else { 0 }) + 60 / combinations(goats.size, 3)
 
   is_right = prize == scene.marked
-  offer = match host {
+  offer = match habit {
     :tempter => if is_right { 4 } else { 1 }
     :angel => if is_right { 1 } else { 4 }
     else => 5
@@ -88,14 +88,14 @@ pub fn Ratio.in_lowest_terms(self) -> Text {
   if terms[1] == nat(1) { "{terms[0]}" } else { "{terms[0]}/{terms[1]}" }
 }
 
-pub fn of_scene(host: Habit, scene: Scene, prize: Door) -> Ratio {
-  Ratio { part: nat(likelihood(host, scene, prize)), whole: nat(900) }
+pub fn of_scene(habit: Habit, scene: Scene, prize: Door) -> Ratio {
+  Ratio { part: nat(likelihood(habit, scene, prize)), whole: nat(900) }
 }
 
-fn weight_of(host: Habit, past: [Round]) -> Nat {
+fn weight_of(habit: Habit, past: [Round]) -> Nat {
   var weight = nat(1)
   for round in past {
-    weight = weight.mul(nat(likelihood(host, round.scene, round.prize)))
+    weight = weight.mul(nat(likelihood(habit, round.scene, round.prize)))
   }
 
   weight
@@ -104,12 +104,12 @@ fn weight_of(host: Habit, past: [Round]) -> Nat {
 // The share of all habits and doors, each weighed by what has been seen, that `holds` picks.
 fn share(past: [Round], scene: Scene, holds: fn(Habit, Door) -> Bool) -> Ratio {
   var part = Nat.zero(), whole = Nat.zero()
-  for host in Habit.all {
-    so_far = weight_of(host, past)
+  for habit in Habit.all {
+    so_far = weight_of(habit, past)
     for prize in doors {
-      weight = so_far.mul(nat(likelihood(host, scene, prize)))
+      weight = so_far.mul(nat(likelihood(habit, scene, prize)))
       whole = whole.add(weight)
-      if holds(host, prize) { part = part.add(weight) }
+      if holds(habit, prize) { part = part.add(weight) }
     }
   }
 
@@ -120,22 +120,22 @@ pub fn of_door(door: Door, past: [Round], scene: Scene) -> Ratio {
   share(past, scene, (_, prize) => prize == door)
 }
 
-pub fn of_habit_when_choosing(host: Habit, past: [Round], scene: Scene) -> Ratio {
-  share(past, scene, (other, _) => other == host)
+pub fn of_habit_when_choosing(habit: Habit, past: [Round], scene: Scene) -> Ratio {
+  share(past, scene, (other, _) => other == habit)
 }
 
-pub fn of_habit(host: Habit, past: [Round]) -> Ratio {
+pub fn of_habit(habit: Habit, past: [Round]) -> Ratio {
   var whole = Nat.zero()
   for other in Habit.all { whole = whole.add(weight_of(other, past)) }
-  Ratio { part: weight_of(host, past), whole }
+  Ratio { part: weight_of(habit, past), whole }
 }
 
 // Unlike the game, this takes the earlier rounds into account, which should make no difference once
 // the habit is known. It's none if the habit has been ruled out.
-pub fn of_door_given(host: Habit, door: Door, past: [Round], scene: Scene) -> Ratio? {
-  whole = of_habit_when_choosing(host, past, scene).part
+pub fn of_door_given(habit: Habit, door: Door, past: [Round], scene: Scene) -> Ratio? {
+  whole = of_habit_when_choosing(habit, past, scene).part
   if whole.is_zero() { return none }
-  Ratio { part: share(past, scene, (other, prize) => other == host and prize == door).part, whole }
+  Ratio { part: share(past, scene, (other, prize) => other == habit and prize == door).part, whole }
 }
 
 // What can be chosen, in the order that the review lists it.
@@ -204,12 +204,12 @@ pub fn choice_row(choice: Choice, past: [Round], scene: Scene) -> Text {
   "{choice_words(choice)} {amount_words(worth(choice, past, scene).rounded(100))}{mark}"
 }
 
-pub fn is_out_of_character(host: Habit, round: Round) -> Bool {
+pub fn is_out_of_character(habit: Habit, round: Round) -> Bool {
   (scene, prize) = (round.scene, round.prize)
   opened = doors.filter(door => scene.opened.has(door))
   left_shut = doors.filter(door => not opened.has(door) and door != prize and door != scene.marked)
   (offered, is_right) = (scene.offers_switch, prize == scene.marked)
-  match host {
+  match habit {
     :fair => false
     :lefty => opened.any(goat => left_shut.any(other => other < goat))
     :righty => opened.any(goat => left_shut.any(other => other > goat))

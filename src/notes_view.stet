@@ -11,10 +11,10 @@ const notebook_column = 54
 
 pub fn draw_habits(edit frame: Frame, is_numbered: Bool) {
   frame.put(2, top_row, "The host has one of these habits", paint.heading)
-  for at, host in Habit.all {
+  for at, habit in Habit.all {
     if is_numbered { frame.put(2, top_row + 1 + at, "{at + 1}", paint.yours) }
-    frame.put(4, top_row + 1 + at, host.title.pad_end(8), paint.strong)
-    frame.append(host.summary, paint.plain)
+    frame.put(4, top_row + 1 + at, habit.title.pad_end(8), paint.strong)
+    frame.append(habit.summary, paint.plain)
   }
 
   frame.put(4, legend_row, "Favors: {favors_odds}. Usually: {usually_odds}.", paint.faint)

@@ -15,7 +15,8 @@ test "a first round, worked by hand" {
 
 test "one round with no offer leaves only Tempter and Angel" {
   past = [samples.round(samples.scene(1, [2, 3, 4], false), 5)]
-  expect Habit.all.map(host => "{of_habit(host, past)}") == ["0", "0", "0", "0", "0", "4/5", "1/5"]
+  expect Habit.all.map(habit => "{of_habit(habit, past)}")
+    == ["0", "0", "0", "0", "0", "4/5", "1/5"]
 }
 
 test "the same scene means different things after different pasts" {
@@ -27,11 +28,11 @@ test "the same scene means different things after different pasts" {
 }
 
 test "every scene's ways agree with the model" {
-  host = each(Habit.all)
+  habit = each(Habit.all)
   for scene in samples.all_scenes() {
     for prize in doors {
-      expect host.ways(scene, prize) * 3 == model.likelihood(host, scene, prize)
-      expect model.of_scene(host, scene, prize).is_exactly(of_scene(host, scene, prize))
+      expect habit.ways(scene, prize) * 3 == model.likelihood(habit, scene, prize)
+      expect model.of_scene(habit, scene, prize).is_exactly(of_scene(habit, scene, prize))
     }
   }
 }
@@ -44,10 +45,10 @@ test "the odds agree with the model, in lowest terms" (seed: Int) {
       expect model.of_door(door, past, scene).is_exactly(of_door(door, past, scene))
     }
 
-    for host in Habit.all {
-      expect model.of_habit_when_choosing(host, past, scene)
-        .is_exactly(of_habit_when_choosing(host, past, scene))
-      expect model.of_habit(host, seen).is_exactly(of_habit(host, seen))
+    for habit in Habit.all {
+      expect model.of_habit_when_choosing(habit, past, scene)
+        .is_exactly(of_habit_when_choosing(habit, past, scene))
+      expect model.of_habit(habit, seen).is_exactly(of_habit(habit, seen))
     }
   }
 }
@@ -55,18 +56,18 @@ test "the odds agree with the model, in lowest terms" (seed: Int) {
 test "a door's odds under one habit agree with the model" (seed: Int, door: Door) {
   rounds = samples.random_rounds(seed)
   for at, round in rounds {
-    for host in Habit.all {
-      chance = model.of_door_given(host, door, rounds[..at], round.scene) else continue
-      expect of_door_given(host, door, round.scene) is some(given) and chance.is_exactly(given)
+    for habit in Habit.all {
+      chance = model.of_door_given(habit, door, rounds[..at], round.scene) else continue
+      expect of_door_given(habit, door, round.scene) is some(given) and chance.is_exactly(given)
     }
   }
 }
 
 test "a door has no odds under a habit only if that host would never have done this" {
-  host = each(Habit.all)
+  habit = each(Habit.all)
   for scene in samples.all_scenes() {
-    expect (of_door_given(host, scene.marked, scene) is none)
-      == (model.of_door_given(host, scene.marked, [], scene) is none)
+    expect (of_door_given(habit, scene.marked, scene) is none)
+      == (model.of_door_given(habit, scene.marked, [], scene) is none)
   }
 }
 

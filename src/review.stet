@@ -66,18 +66,18 @@ fn review_round(rounds: [Round], at: Size) -> RoundReview {
     alternatives,
     chosen_worth,
     best_worth,
-    beliefs: Habit.all.map(host => belief_in(host, rounds, at)),
+    beliefs: Habit.all.map(habit => belief_in(habit, rounds, at)),
   }
 }
 
-fn belief_in(host: Habit, rounds: [Round], at: Size) -> Belief {
+fn belief_in(habit: Habit, rounds: [Round], at: Size) -> Belief {
   require at < rounds.size, at < round_count
   claim never panics
 
   Belief {
-    habit: host,
-    when_choosing: odds.of_habit_when_choosing(host, rounds[..at], rounds[at].scene),
-    afterward: odds.of_habit(host, rounds[..at + 1]),
+    habit,
+    when_choosing: odds.of_habit_when_choosing(habit, rounds[..at], rounds[at].scene),
+    afterward: odds.of_habit(habit, rounds[..at + 1]),
   }
 }
 
@@ -113,12 +113,12 @@ pub fn Review.new(record: Record, coached: Coached = uncoached) -> Review {
     odds.of_habit(record.guess, record.rounds).is_at_least(odds.of_habit(other, record.rounds))
   })
 
-  chances = Habit.all.map(host => odds.of_habit(host, record.rounds))
+  chances = Habit.all.map(habit => odds.of_habit(habit, record.rounds))
   Review {
     rounds: List.filled_by(record.rounds.size, at => review_round(record.rounds, at)),
     habit: record.habit,
     guess: record.guess,
-    likeliest: Habit.all.filter(host => odds.is_likeliest(chances[Int(host)], chances)),
+    likeliest: Habit.all.filter(habit => odds.is_likeliest(chances[Int(habit)], chances)),
     coached,
   }
 }

@@ -150,21 +150,21 @@ fn model_choice_row(choice: Choice, past: [Round], round: Round) -> Text {
   row
 }
 
-fn model_habit_row(host: Habit, past: [Round], round: Round) -> Text {
-  chance = model.of_habit_when_choosing(host, past, round.scene)
-  var row = "{host.title} {chance.percent()} {chance.in_lowest_terms()}"
+fn model_habit_row(habit: Habit, past: [Round], round: Round) -> Text {
+  chance = model.of_habit_when_choosing(habit, past, round.scene)
+  var row = "{habit.title} {chance.percent()} {chance.in_lowest_terms()}"
   for door in doors.filter(door => not round.scene.opened.has(door)) {
     given =
-      model.of_door_given(host, door, past, round.scene) else return "{host.title} 0% ruled out"
+      model.of_door_given(habit, door, past, round.scene) else return "{habit.title} 0% ruled out"
     row += " {given.percent()}"
   }
 
-  "{row} {model.of_habit(host, past + [round]).percent()}"
+  "{row} {model.of_habit(habit, past + [round]).percent()}"
 }
 
 // How a round's row of the notebook ends.
-fn model_offer(host: Habit, round: Round) -> Text {
-  flag = if model.is_out_of_character(host, round) { "!" } else { "" }
+fn model_offer(habit: Habit, round: Round) -> Text {
+  flag = if model.is_out_of_character(habit, round) { "!" } else { "" }
   "{if round.scene.offers_switch { "yes" } else { "no" }}{flag}"
 }
 
@@ -191,7 +191,7 @@ fn check_round_pages(review: Review, record: Record) {
 
     shut = doors.filter(door => not round.scene.opened.has(door)).map(door => "door {door}")
     expect rows[12] == "habit chance exactly {shut.join(" ")} reveal"
-    expect rows[13..20] == Habit.all.map(host => model_habit_row(host, past, round))
+    expect rows[13..20] == Habit.all.map(habit => model_habit_row(habit, past, round))
   }
 }
 
@@ -252,23 +252,23 @@ fn check_habit_page(review: Review, record: Record) {
   rows = page_rows(review, :habit)
   expect not rows.any(row => row.contains("!"))
   expect rows[2].ends_with("Every habit began at {model.of_habit(:fair, []).in_lowest_terms()}.")
-  for at, host in Habit.all {
-    chances = List.filled_by(6, played => model.of_habit(host, record.rounds[..played + 1]))
-    expect rows[5 + at] == "{host.title} {chances.map(chance => chance.percent()).join(" ")}"
+  for at, habit in Habit.all {
+    chances = List.filled_by(6, played => model.of_habit(habit, record.rounds[..played + 1]))
+    expect rows[5 + at] == "{habit.title} {chances.map(chance => chance.percent()).join(" ")}"
 
-    var row = "{host.title} {chances[5].in_lowest_terms()}"
-    if host == record.guess { row += " your guess" }
-    if host == record.habit { row += " the host's habit" }
+    var row = "{habit.title} {chances[5].in_lowest_terms()}"
+    if habit == record.guess { row += " your guess" }
+    if habit == record.habit { row += " the host's habit" }
     expect rows[14 + at] == row
   }
 
   guessed = model.of_habit(record.guess, record.rounds)
-  likelier = Habit.all.filter(host => model.of_habit(host, record.rounds).is_over(guessed))
+  likelier = Habit.all.filter(habit => model.of_habit(habit, record.rounds).is_over(guessed))
   verdict = page_rows(review, :summary)[7]
   expect verdict.contains("a sound guess") == likelier.is_empty()
   expect verdict.contains(": right") == (record.guess == record.habit)
-  for host in Habit.all {
-    if verdict.contains("{host.title} was likelier") { expect likelier.has(host) }
+  for habit in Habit.all {
+    if verdict.contains("{habit.title} was likelier") { expect likelier.has(habit) }
   }
 }
 
@@ -409,8 +409,8 @@ fn model_color(rating: Str) -> tui.Color {
   if rating == "sound" { :green } else if rating == "close" { :yellow } else { :red }
 }
 
-fn model_style(host: Habit, chances: [model.Ratio]) -> Style {
-  chance = chances[Int(host)]
+fn model_style(habit: Habit, chances: [model.Ratio]) -> Style {
+  chance = chances[Int(habit)]
   if not chances.any(other => other.is_over(chance)) { return paint.gold }
   if chance.part.is_zero() { paint.faint } else { paint.plain }
 }
@@ -434,20 +434,21 @@ test "the review's bars and colors agree with the model" (seed: Int) {
         == [if choice == round.choice { paint.yours } else { paint.plain }]
     }
 
-    chances = Habit.all.map(host => model.of_habit_when_choosing(host, past, scene))
-    for place, host in Habit.all {
-      expect styles_of(host.title, rows[13 + place]) == [model_style(host, chances)]
+    chances = Habit.all.map(habit => model.of_habit_when_choosing(habit, past, scene))
+    for place, habit in Habit.all {
+      expect styles_of(habit.title, rows[13 + place]) == [model_style(habit, chances)]
     }
   }
 
-  by_round = List.filled_by(6, at => Habit.all.map(host => model.of_habit(host, rounds[..at + 1])))
-  for place, host in Habit.all {
+  by_round =
+    List.filled_by(6, at => Habit.all.map(habit => model.of_habit(habit, rounds[..at + 1])))
+  for place, habit in Habit.all {
     row = habit_page[5 + place]
     expect bar_sizes(row) == by_round.map(all => all[place].rounded(5)).filter(size => size > 0)
-    expect styles_of(host.title, habit_page[14 + place]) == [model_style(host, by_round[5])]
+    expect styles_of(habit.title, habit_page[14 + place]) == [model_style(habit, by_round[5])]
 
     // Neighbors of one style share a run, so this has a style for each percentage in a run.
     expect row.flat_map(run => List.filled(run.text.count("%"), run.style))
-      == by_round.map(all => model_style(host, all))
+      == by_round.map(all => model_style(habit, all))
   }
 }

@@ -67,7 +67,8 @@ pub fn random_rounds(seed: Int) -> List<Round> {
 
 // About what each door is worth. `weights` says how well each habit fits the rounds before.
 fn door_worths(seen: Scene, weights: [F64]) -> List<F64> {
-  ways = doors.map(door => Habit.all.sum(host => weights[Int(host)] * F64(host.ways(seen, door))))
+  ways =
+    doors.map(door => Habit.all.sum(habit => weights[Int(habit)] * F64(habit.ways(seen, door))))
   ways.map(each => 100.0 * each / ways.sum())
 }
 
@@ -111,7 +112,7 @@ pub fn borderline_rounds(seed: Int, coins: F64, count: Int) -> List<Round> {
       best = losses(usual.scene, door_worths(usual.scene, weights)).min_by(each => each.1)
         else panic("staying is always allowed")
       played = rng.choice(near) else Round { ..usual, choice: best.0 }
-      for at, host in Habit.all { weights[at] *= F64(host.ways(played.scene, played.prize)) }
+      for at, habit in Habit.all { weights[at] *= F64(habit.ways(played.scene, played.prize)) }
       rounds.push(played)
     }
 

@@ -60,7 +60,7 @@ test "every habit that fits a show looks the same, up to the guess" (seed: Int) 
   set_time_limit(120s)
 
   rounds = samples.random_rounds(seed)
-  twins = Habit.all.filter_map(host => show.lookalike(host, rounds, none, seed))
+  twins = Habit.all.filter_map(habit => show.lookalike(habit, rounds, none, seed))
 
   // Tempter and Angel can do anything that another host can.
   expect twins.size >= 2
@@ -78,7 +78,7 @@ test "a round looks the same until the choice, wherever the prize is" (seed: Int
   (past, round) = (rounds[..at], rounds[at])
   keys = past.map(each => keys_for(each)).join("") + keys_before_choosing(round) + "c?  "
   for prize in doors.filter(door => not round.scene.opened.has(door)) {
-    twins = Habit.all.filter_map(host => show.lookalike(host, past, (round.scene, prize), seed))
+    twins = Habit.all.filter_map(habit => show.lookalike(habit, past, (round.scene, prize), seed))
     twin = rng.choice(twins) else panic("Tempter can do anything")
     check_alike(seed, show_of(seed), twin, keys)
   }
@@ -137,7 +137,7 @@ test "no key gives a secret away, at any step of a show" (seed: Int, step: Step)
     pending = (scene, prize)
   }
 
-  twins = Habit.all.filter_map(host => show.lookalike(host, past, pending, seed))
+  twins = Habit.all.filter_map(habit => show.lookalike(habit, past, pending, seed))
   twin = rng.choice(twins) else panic("Tempter can do anything")
   check_every_key(
     game_after(seed, show_of(seed), actions[..step]),
@@ -151,8 +151,8 @@ test "no key gives the habit away while one is picked" (seed: Int, picked: Habit
   var rng = random.new(seed)
   rounds = samples.random_rounds(seed)
   actions = actions_for(rounds) + [:pick_habit(picked)]
-  others = Habit.all.filter(host => host != show.true_habit(show_of(seed)))
-  twins = others.filter_map(host => show.lookalike(host, rounds, none, seed))
+  others = Habit.all.filter(habit => habit != show.true_habit(show_of(seed)))
+  twins = others.filter_map(habit => show.lookalike(habit, rounds, none, seed))
   twin = rng.choice(twins) else panic("Tempter and Angel can do anything")
   check_every_key(game_after(seed, show_of(seed), actions), game_after(seed, twin, actions))
 }
@@ -171,7 +171,7 @@ test "a round's coach's page is the same in the review, whatever the secrets and
   page = sights(edit later, "c")
 
   for prize in scene.shut_doors() {
-    twins = Habit.all.filter_map(host => show.lookalike(host, past, (scene, prize), seed))
+    twins = Habit.all.filter_map(habit => show.lookalike(habit, past, (scene, prize), seed))
     twin = rng.choice(twins) else panic("Tempter can do anything")
     var during = Game { app: game_after(seed, twin, actions_for(rounds)[..3 * at + 1]) }
     expect sights(edit during, "c") == page

@@ -50,12 +50,12 @@ pub spec fn Show.continues(self, earlier: Show) -> Bool {
 }
 
 // Only claims can ask this.
-pub spec fn Show.has_habit(self, host: Habit) -> Bool { @habit == host }
+pub spec fn Show.has_habit(self, habit: Habit) -> Bool { @habit == habit }
 
-spec fn follows(scene: Scene, host: Habit, deal: Deal) -> Bool {
+spec fn follows(scene: Scene, habit: Habit, deal: Deal) -> Bool {
   not scene.opened.has(deal.prize)
-    and scene.opened == host.open_doors(deal.prize, scene.marked, deal.dice)
-    and scene.offers_switch == host.offers_switch(deal.prize, scene.marked, deal.dice)
+    and scene.opened == habit.open_doors(deal.prize, scene.marked, deal.dice)
+    and scene.offers_switch == habit.offers_switch(deal.prize, scene.marked, deal.dice)
     and scene.payment == deal.payment
 }
 

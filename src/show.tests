@@ -90,16 +90,16 @@ test "the habit and a round's five draws are independent when they're all taken 
 }
 
 // Rolls with which this host does what was seen, if there are any.
-fn dice_for(host: Habit, scene: Scene, prize: Door, edit rng: random.Rng) -> Dice? {
+fn dice_for(habit: Habit, scene: Scene, prize: Door, edit rng: random.Rng) -> Dice? {
   var rolls = List.filled_by(60, at => (at / 20, at % 20)), offers = [0, 1, 2, 3, 4]
   rng.shuffle(edit rolls)
   rng.shuffle(edit offers)
   (taste, pick) = try rolls.first_where(((taste, pick)) => {
-    host.open_doors(prize, scene.marked, Dice { taste, pick, offer: 0 }) == scene.opened
+    habit.open_doors(prize, scene.marked, Dice { taste, pick, offer: 0 }) == scene.opened
   })
 
   offer = try offers.first_where(offer => {
-    host.offers_switch(prize, scene.marked, Dice { taste, pick, offer }) == scene.offers_switch
+    habit.offers_switch(prize, scene.marked, Dice { taste, pick, offer }) == scene.offers_switch
   })
 
   Dice { taste, pick, offer }
@@ -108,7 +108,7 @@ fn dice_for(host: Habit, scene: Scene, prize: Door, edit rng: random.Rng) -> Dic
 // A show with this habit, and other dice, that goes through these rounds and then, if there is one,
 // this scene with the prize behind this door. Its later rounds are drawn afresh. It's none if such
 // a host couldn't have done all that.
-pub fn lookalike(host: Habit, rounds: [Round], next: (Scene, Door)?, seed: Int) -> Show? {
+pub fn lookalike(habit: Habit, rounds: [Round], next: (Scene, Door)?, seed: Int) -> Show? {
   var rng = random.new(seed), seen = rounds.map(round => (round.scene, round.prize))
   if next is some(pending) { seen.push(pending) }
 
@@ -117,12 +117,12 @@ pub fn lookalike(host: Habit, rounds: [Round], next: (Scene, Door)?, seed: Int) 
     deals.push(Deal {
       prize,
       payment: scene.payment,
-      dice: try dice_for(host, scene, prize, edit rng),
+      dice: try dice_for(habit, scene, prize, edit rng),
     })
   }
 
   while deals.size < round_count { deals.push(draw_deal(edit rng)) }
-  Show { habit: host, deals }
+  Show { habit, deals }
 }
 
 pub fn prizes(show: Show) -> List<Door> { show.deals.map(deal => deal.prize) }

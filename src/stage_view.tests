@@ -49,7 +49,7 @@ test "a key that means nothing just now does nothing" {
 }
 
 test "every habit is listed while the player chooses" {
-  for host in Habit.all { expect screen_after("3").contains(host.summary) }
+  for habit in Habit.all { expect screen_after("3").contains(habit.summary) }
 }
 
 test "the notebook shows a prize only once its round is over" {

@@ -104,8 +104,8 @@ fn round_action() -> Action? {
 }
 
 fn guess_action() -> Action? {
-  for at, host in Habit.all {
-    if is_digit_pressed(at + 1) { return :pick_habit(host) }
+  for at, habit in Habit.all {
+    if is_digit_pressed(at + 1) { return :pick_habit(habit) }
   }
 
   if is_letter_pressed('y') { :confirm_guess } else { none }

@@ -30,12 +30,12 @@ pub fn action_keeps_secrets(edit one: App, edit other: App, action: Action) -> P
 }
 
 // Picking a habit never tells two games apart, even if it's right in just one of them.
-pub fn pick_keeps_secrets(edit one: App, edit other: App, host: Habit) -> ProofOnly<Bool> {
+pub fn pick_keeps_secrets(edit one: App, edit other: App, habit: Habit) -> ProofOnly<Bool> {
   proved require one.looks_like(other)
   claim result
 
-  one.act(:pick_habit(host))
-  other.act(:pick_habit(host))
+  one.act(:pick_habit(habit))
+  other.act(:pick_habit(habit))
   proof_only(one.looks_like(other))
 }
 

@@ -12,22 +12,22 @@ spec fn exchanged(opening: Opening, shown: Door, hidden: Door) -> Opening {
 }
 
 // If a goat had been passed over, opening that one instead would have scored more.
-proof fn no_goat_is_passed_over(host: Habit, opening: Opening, prize: Door, marked: Door) {
-  claim if host.taste.is_best(opening, prize, marked) { host.is_favored(opening, prize, marked) }
+proof fn no_goat_is_passed_over(habit: Habit, opening: Opening, prize: Door, marked: Door) {
+  claim if habit.taste.is_best(opening, prize, marked) { habit.is_favored(opening, prize, marked) }
 
   prove every shown: Door, hidden: Door {
-    if host.taste.is_best(opening, prize, marked)
+    if habit.taste.is_best(opening, prize, marked)
         and opening.has(shown)
         and not opening.has(hidden)
         and hidden != prize
         and hidden != marked {
-      not host.prefers(hidden, shown, prize, marked)
+      not habit.prefers(hidden, shown, prize, marked)
     }
   } by {
     other = exchanged(opening, shown, hidden)
     prove if opening.has(shown) and not opening.has(hidden) {
-      host.taste.score(other, prize, marked) - host.taste.score(opening, prize, marked)
-        == host.taste.liking(hidden, prize, marked) - host.taste.liking(shown, prize, marked)
+      habit.taste.score(other, prize, marked) - habit.taste.score(opening, prize, marked)
+        == habit.taste.liking(hidden, prize, marked) - habit.taste.liking(shown, prize, marked)
     }
   }
 }
