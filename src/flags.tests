@@ -9,13 +9,13 @@ import ./screens { starred }
 import ./show { Record }
 import ./wall { Door }
 
-// The habits that a host would have broken by doing this.
-fn broken(prize: Door, marked: Door, opened: [Door; 3], offers_switch: Bool) -> Text {
+// The habits for which this would be out of character.
+fn flagged_habits(prize: Door, marked: Door, opened: [Door; 3], offers_switch: Bool) -> Text {
   round = samples.round(samples.scene(marked, opened, offers_switch), prize)
-  Habit.all.filter(habit => habit.is_broken_in(round)).map(habit => habit.name).join(" ")
+  Habit.all.filter(habit => habit.is_out_of_character(round)).map(habit => habit.name).join(" ")
 }
 
-test broken {
+test flagged_habits {
   // Lefty can't open door 1 when it's marked or hides the prize.
   6, 1, [2, 3, 4], true  => "righty tempter"
   1, 6, [2, 3, 4], true  => "righty lazy nervous tempter"
@@ -28,13 +28,13 @@ test broken {
   6, 1, [2, 3, 4], false => "righty angel"
 }
 
-test "a habit is broken just when the model says, in every round that there can be" {
+test "a host is out of character just when the model says, in every round that there can be" {
   habit = each(Habit.all)
   for scene in samples.all_scenes() {
     for prize in scene.shut_doors() {
       for choice in scene.choices() {
         round = samples.round(scene, prize, choice)
-        expect habit.is_broken_in(round) == model.is_out_of_character(habit, round)
+        expect habit.is_out_of_character(round) == model.is_out_of_character(habit, round)
       }
     }
   }

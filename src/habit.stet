@@ -186,7 +186,7 @@ pub fn Habit.ways(self, scene: Scene, prize: Door) -> Int {
 
 // Whether a host with this habit went against it in this round. That goes by what they did and not
 // by their dice, so an opening that only happened to suit them is in character.
-pub fn Habit.is_broken_in(self, round: Round) -> Bool {
+pub fn Habit.is_out_of_character(self, round: Round) -> Bool {
   spec offered = round.scene.offers_switch
   spec is_right = round.prize == round.scene.marked
   claim never panics
@@ -206,11 +206,11 @@ pub fn Habit.is_broken_in(self, round: Round) -> Bool {
   }
 }
 
-// A host whose dice told them to follow their habit is never said to have broken it. The offer's
+// A host whose dice told them to follow their habit is never out of character. The offer's
 // die does that on all but its first and last sides, where it ignores the mark.
 pub proof fn following_is_never_flagged(habit: Habit, round: Round, dice: Dice) {
   require round.scene.opened == habit.open_doors(round.prize, round.scene.marked, dice)
   require round.scene.offers_switch == habit.offers_switch(round.prize, round.scene.marked, dice)
   require if habit is :tempter | :angel { 1 <= dice.offer <= 3 } else { dice.taste < 2 }
-  claim not habit.is_broken_in(round)
+  claim not habit.is_out_of_character(round)
 }

@@ -127,7 +127,7 @@ pub fn Review.new(record: Record, coached: Coached = uncoached) -> Review {
 pub fn Review.is_guess_sound(self) -> Bool { @likeliest.has(@guess) }
 
 // This takes the real habit, which is why only a review can flag a round.
-pub fn Review.is_out_of_character(self, round: Round) -> Bool { @habit.is_broken_in(round) }
+pub fn Review.is_out_of_character(self, round: Round) -> Bool { @habit.is_out_of_character(round) }
 
 pub fn Review.out_of_character_count(self) -> Int {
   @rounds.count(each => @is_out_of_character(each.round))
@@ -139,11 +139,11 @@ pub proof fn flags_follow_the_habit(record: Record, coached: Coached) {
 
   spec review = Review(record, coached)
   claim every at, round in record.rounds {
-    review.is_out_of_character(review.rounds[at].round) == record.habit.is_broken_in(round)
+    review.is_out_of_character(review.rounds[at].round) == record.habit.is_out_of_character(round)
   }
 
   claim review.out_of_character_count()
-    == record.rounds.count(round => record.habit.is_broken_in(round))
+    == record.rounds.count(round => record.habit.is_out_of_character(round))
 }
 
 // With another habit, other rounds may be flagged, but all that's graded or won is the same.
