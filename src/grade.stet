@@ -20,7 +20,7 @@ spec fn takings(choice: Choice, past: [Round], scene: Scene) -> Int {
 
 // No choice is worth more than the prize, and its worth is small enough to compare and round.
 pub spec fn is_in_range(amount: Fraction) -> Bool {
-  amount.numerator <= 100 * amount.denominator and amount.denominator <= 42 * odds.most_ways
+  amount.numerator <= 100 * amount.denominator and amount.denominator <= odds.most_ways_in_all
 }
 
 // The coins that a choice would win on average.

@@ -7,15 +7,20 @@ import ./habit { Habit, roll_count }
 import ./show { round_count }
 import ./wall { Door, Round, Scene, doors }
 
-pub const most_ways = 300.pow(round_count)
+// The claims' bounds on a count of ways, in numbers of their own. A case, which is a habit and a
+// door, has at most 300 rolls in each round. A door has a case for each of the 7 habits, and there
+// are 6 doors.
+const most_ways_for_case = 300.pow(round_count)
+const most_ways_for_door = 7 * most_ways_for_case
+pub const most_ways_in_all = 6 * most_ways_for_door
 
 // Only a round with no offer rules any habits out, and it leaves the two that may make none.
 pub spec fn fits(habit: Habit, past: [Round]) -> Bool {
   habit is :tempter | :angel or every round in past { round.scene.offers_switch }
 }
 
-// Bayes' rule in exact arithmetic, for the claims. A case is a habit and a door, and its weight is
-// the product of its ways in each round.
+// Bayes' rule in exact arithmetic, for the claims. A case's weight is the product of its ways in
+// each round.
 pub spec fn evidence(habit: Habit, past: [Round]) -> Int {
   claim 0 <= result <= 300.power(past.size)
   claim (result > 0) == fits(habit, past)
@@ -63,7 +68,7 @@ fn ways_with(habit: Habit, prize: Door, past: [Round], scene: Scene) -> Int {
   require past.size < round_count
   claim never panics
   claim result == evidence(habit, past) * habit.ways(scene, prize)
-  claim 0 <= result <= most_ways
+  claim 0 <= result <= most_ways_for_case
 
   ways_so_far(habit, past) * habit.ways(scene, prize)
 }
@@ -72,7 +77,7 @@ fn ways_for_door(prize: Door, past: [Round], scene: Scene) -> Int {
   require past.size < round_count
   claim never panics
   claim result == door_weight(prize, past, scene)
-  claim 0 <= result <= 7 * most_ways
+  claim 0 <= result <= most_ways_for_door
   claim (result == 0) == scene.opened.has(prize)
 
   // Tempter can do anything, so a door that's shut always has some ways.
@@ -83,7 +88,7 @@ fn ways_for_door(prize: Door, past: [Round], scene: Scene) -> Int {
 fn all_ways(past: [Round], scene: Scene) -> Int {
   require past.size < round_count
   claim never panics
-  claim result == total_weight(past, scene) and 0 < result <= 42 * most_ways
+  claim result == total_weight(past, scene) and 0 < result <= most_ways_in_all
   claim every prize in doors { door_weight(prize, past, scene) <= result }
 
   prove ways_for_door(scene.marked, past, scene) > 0
@@ -106,7 +111,7 @@ pub fn of_door(prize: Door, past: [Round], scene: Scene) -> Fraction {
 
   // A door that's been opened has no chance, and every other door has some.
   claim (result.numerator == 0) == scene.opened.has(prize)
-  claim result.numerator <= result.denominator <= 42 * most_ways
+  claim result.numerator <= result.denominator <= most_ways_in_all
 
   Fraction(ways_for_door(prize, past, scene), all_ways(past, scene))
 }
