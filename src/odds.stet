@@ -139,6 +139,8 @@ pub fn of_habit(habit: Habit, past: [Round]) -> Fraction {
 
 // Whether the habit with this chance is likeliest, given all the habits' chances. Several may tie.
 pub fn is_likeliest(chance: Fraction, all: [Fraction]) -> Bool {
+  claim result == every other in all { chance.is_at_least(other) }
+
   all.all(other => chance.is_at_least(other))
 }
 

@@ -113,14 +113,41 @@ pub fn Review.new(record: Record, coached: Coached = uncoached) -> Review {
     odds.of_habit(record.guess, record.rounds).is_at_least(odds.of_habit(other, record.rounds))
   })
 
-  chances = Habit.all.map(habit => odds.of_habit(habit, record.rounds))
   Review {
     rounds: List.filled_by(record.rounds.size, at => review_round(record.rounds, at)),
     habit: record.habit,
     guess: record.guess,
-    likeliest: Habit.all.filter(habit => odds.is_likeliest(chances[Int(habit)], chances)),
+    likeliest: likeliest_after(record.rounds),
     coached,
   }
+}
+
+fn likeliest_after(rounds: [Round]) -> List<Habit> {
+  require rounds.size <= round_count
+  claim never panics
+  claim every habit: Habit {
+    result.has(habit) == Habit.all.all(other => {
+      odds.of_habit(habit, rounds).is_at_least(odds.of_habit(other, rounds))
+    })
+  }
+
+  chances = Habit.all.map(habit => odds.of_habit(habit, rounds))
+  likeliest = Habit.all.filter(habit => odds.is_likeliest(chances[Int(habit)], chances))
+  prove every habit: Habit { chances[Int(habit)] == odds.of_habit(habit, rounds) }
+  prove every habit: Habit { Habit.all[Int(habit)] == habit }
+  prove every habit: Habit {
+    likeliest.has(habit) == odds.is_likeliest(chances[Int(habit)], chances)
+  } by {
+    cases habit
+  }
+
+  prove every habit: Habit {
+    odds.is_likeliest(chances[Int(habit)], chances) == Habit.all.all(other => {
+      odds.of_habit(habit, rounds).is_at_least(odds.of_habit(other, rounds))
+    })
+  }
+
+  likeliest
 }
 
 // A guess is graded like a choice: by the evidence, and not by whether it was right.
