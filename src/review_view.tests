@@ -26,6 +26,18 @@ test "the review grades decisions, luck and the guess separately" {
   expect screen_after("{sample_show}5y").contains("You named Nervous: right, and a sound guess.")
 }
 
+test "the show in README.md ends with the summary that it gives" {
+  expect screen_after("3t 31 34 31 34 31 5y", seed: 7).lines()[2..9].map(row => row.trim()) == [
+    "Decisions  A        5 of 6 sound. You gave up 0.63 coins of worth.",
+    "",
+    "Luck       +45.60   Your choices were worth 294.40 coins. You won 340.",
+    "",
+    "Habit      Nervous  The host favors goats farthest from the prize.",
+    "You named Nervous: right, and a sound guess.",
+    "The host was never out of character.",
+  ]
+}
+
 test "the review's pages turn, and stop at each end" {
   review = "{sample_show}4y"
   expect screen_after(review + left) == screen_after(review)
