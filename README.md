@@ -79,8 +79,8 @@ pages.
 - Two games that differ only in their secrets look the same, in every character and color. Played
   alike, they do so until the hosts answer a mark differently, or show different prizes after a
   choice or different habits after the guess.
-- Working out the odds, worths and grades never crashes. The other proofs don't rule out a crash,
-  and they all rely on the claims of Stet's own libraries.
+- Working out a choice's odds, worth and grade never crashes. The other proofs don't rule out a
+  crash, and they all rely on the claims of Stet's own libraries.
 
 ## What's only tested
 - **The count,** on which every chance, worth and grade rests. It's compared with what each host

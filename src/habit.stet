@@ -206,8 +206,8 @@ pub fn Habit.is_out_of_character(self, round: Round) -> Bool {
   }
 }
 
-// A host whose dice told them to follow their habit is never out of character. The offer's
-// die does that on all but its first and last sides, where it ignores the mark.
+// A host whose dice told them to follow their habit is never out of character. The offer's die does
+// that on all but its first and last sides, where it ignores the mark.
 pub proof fn following_is_never_flagged(habit: Habit, round: Round, dice: Dice) {
   require round.scene.opened == habit.open_doors(round.prize, round.scene.marked, dice)
   require round.scene.offers_switch == habit.offers_switch(round.prize, round.scene.marked, dice)

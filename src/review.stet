@@ -133,6 +133,8 @@ fn likeliest_after(rounds: [Round]) -> List<Habit> {
 
   chances = Habit.all.map(habit => odds.of_habit(habit, rounds))
   likeliest = Habit.all.filter(habit => odds.is_likeliest(chances[Int(habit)], chances))
+
+  // Both lists are in the habits' order, so the filter asks of each habit just what the claim does.
   prove every habit: Habit { chances[Int(habit)] == odds.of_habit(habit, rounds) }
   prove every habit: Habit { Habit.all[Int(habit)] == habit }
   prove every habit: Habit {
